@@ -1,0 +1,84 @@
+// The frames that go over the air, and how to find them in a noisy recording. README.md has the
+// layout.
+import crc
+import ./description { Description, Version, max_block_size }
+
+const sync_marker: [u8; 4] = [0x1a, 0xcf, 0xfc, 0x1d]
+const announcement_kind: u8 = 'A'
+const mixture_kind: u8 = 'M'
+const header_size = 19
+const checksum_size = 4
+
+type Payload = List<u8> where 1 <= it.size <= max_block_size
+
+// The exclusive-or of the blocks that the seed selects.
+pub data Mixture { seed: u32, payload: Payload }
+
+pub type Frame = announcement(Description) | mixture(Version, Mixture)
+
+// What was found in a recording. The skipped bytes are noise and damaged frames.
+pub data Reception { frames: List<Frame>, skipped_bytes: Size }
+
+pub fn Frame.version(self) -> Version {
+  match self {
+    :announcement(description) => description.version()
+    :mixture(version, _) => version
+  }
+}
+
+pub fn Frame.to_bytes(self) -> List<u8> {
+  match self {
+    :announcement(description) => framed(announcement_kind, @version(), 0, description.to_bytes())
+    :mixture(version, mixture) => framed(mixture_kind, version, mixture.seed, mixture.payload)
+  }
+}
+
+fn framed(kind: u8, version: Version, seed: u32, payload: [u8]) -> List<u8> {
+  var bytes = copy sync_marker[..]
+  bytes.push(kind)
+  bytes.put_be64(u64(version))
+  bytes.put_be32(seed)
+  bytes.put_be16(u16(payload.size))
+  bytes.extend(payload)
+  bytes.put_be32(crc.crc32(0, bytes))
+  bytes
+}
+
+// Returns the valid frame that the bytes start with, if any, and its size.
+fn read_frame(bytes: [u8]) -> (Frame, Size)? {
+  header = try bytes.slice(0, header_size)
+  kind = header[4]
+  if not header.starts_with(sync_marker) { return none }
+  if kind != announcement_kind and kind != mixture_kind { return none }
+
+  version = Version(header.load_be64(5))
+  end = header_size + Int(header.load_be16(17))
+  payload = try bytes.slice(header_size, end)
+  if bytes.be32(end) != crc.crc32(0, bytes[..end]) { return none }
+
+  if kind == announcement_kind {
+    description = try Description.from_bytes(payload)
+    if description.version() != version { return none }
+    return (:announcement(description), end + checksum_size)
+  }
+
+  mixture = Mixture { seed: header.load_be32(13), payload: try Payload.of(payload) }
+  (:mixture(version, mixture), end + checksum_size)
+}
+
+// Finds every valid frame, wherever it starts.
+pub fn scan(recording: [u8]) -> Reception {
+  var frames = List<Frame>(), at = 0, skipped_bytes = 0
+  while at < recording.size {
+    if read_frame(recording[at..]) is some((frame, size)) {
+      frames.push(frame)
+      at += size
+    } else {
+      // A damaged frame's length can't be trusted, and the next frame may start inside it.
+      at += 1
+      skipped_bytes += 1
+    }
+  }
+
+  Reception { frames, skipped_bytes }
+}

@@ -1,0 +1,55 @@
+import codec
+
+const sample = Description.of_file("a", "abc", 2)
+
+fn announcement() -> Frame { :announcement(sample) }
+
+fn mixture(seed: u32) -> Frame { :mixture(sample.version(), Mixture { seed, payload: "xy" }) }
+
+// These bytes were worked out from README.md's layout, with Python's hashlib and zlib.
+test "frames have the published layout" {
+  expect codec.hex(announcement().to_bytes())
+    == "1acffc1d41e0880614ed54c53c000000000027000000030002"
+      + "ba7816bf8f01cfea414140de5dae2223b00361a396177a9cb410ff61f20015ad61a0794d7f"
+  expect codec.hex(mixture(7).to_bytes()) == "1acffc1d4de0880614ed54c53c0000000700027879263dc04d"
+}
+
+test "frames are found among noise" (pieces: List<(List<u8>, Frame)>) {
+  var recording = List<u8>()
+  for (noise, frame) in pieces { recording += noise + frame.to_bytes() }
+  expect scan(recording) == Reception {
+    frames: pieces.map(piece => piece.1),
+    skipped_bytes: pieces.sum(piece => piece.0.size),
+  }
+}
+
+test "a flipped bit costs just the frame that it's in" {
+  var damaged = each(announcement(), mixture(2)).to_bytes()
+  damaged[each(0..damaged.size)] ^= u8(1) << each(0..8)
+  recording = mixture(1).to_bytes() + damaged + mixture(3).to_bytes()
+  expect scan(recording)
+    == Reception { frames: [mixture(1), mixture(3)], skipped_bytes: damaged.size }
+}
+
+test "a frame that's cut short doesn't hide the next one" {
+  whole = announcement().to_bytes()
+  part = whole[..each(0..whole.size)]
+  expect scan(concat([part, mixture(1).to_bytes(), part])).frames == [mixture(1)]
+}
+
+test "a frame inside another's payload isn't heard" {
+  outer = Frame.mixture(Version(1), Mixture { seed: 0, payload: announcement().to_bytes() })
+  expect scan(outer.to_bytes()).frames == [outer]
+}
+
+test "a good checksum isn't enough to make a frame valid" {
+  version = sample.version()
+  bytes = each(
+    framed(announcement_kind, Version(1), 0, sample.to_bytes()),
+    framed(announcement_kind, version, 0, "too short"),
+    framed(mixture_kind, version, 0, []),
+    framed('X', version, 0, "xy"),
+  )
+
+  expect scan(bytes) == Reception { frames: [], skipped_bytes: bytes.size }
+}
