@@ -1,4 +1,5 @@
 // What an announcement says about a file, and how that file is cut into blocks.
+import codec
 import sha256
 import ./equation { Block }
 
@@ -26,6 +27,11 @@ fn is_plain_name(name: Str) -> Bool {
 }
 
 pub fn Version.hex(self) -> Text { u64(self).hex(16) }
+
+pub fn Version.from_hex(text: Str) -> Version? {
+  version = Version(try (try codec.from_hex(text)).be64(0))
+  if version.hex() == text { version } else { none }
+}
 
 pub fn Description.of_file(name: Name, contents: [u8], block_size: BlockSize) -> Description {
   if contents.size > block_size * max_block_count {

@@ -3,15 +3,22 @@ import cli
 import error
 import io
 import system
-import ./description { BlockSize, Name, TooManyBlocks, max_block_size }
+import ./collection
+import ./description { BlockSize, Name, TooManyBlocks, Version, max_block_size }
 import ./encoder { Encoder, Interval, Schedule, seed_count }
+import ./frame { Frame, scan }
+import ./transfer { Transfer }
 
+// A run exits with the highest code that applies to any version.
 const exit_done: u8 = 0
+const exit_unsolved: u8 = 1
 const exit_trouble: u8 = 2
 
 // Encodes a file as a stream of frames, and rebuilds it from whichever of them are heard.
 type Command =
   | encode(file: cli.File, EncodeOptions)  // write a stream of frames for a file
+  // add recordings, or with none, report on every file
+  | collect(recordings: List<cli.FileOrDash>, CollectOptions)
 
 data EncodeOptions {
   out: cli.FileOrDash,            // where to write the stream, or - for standard output
@@ -22,8 +29,16 @@ data EncodeOptions {
   name: Name?,                    // the name to announce (default: the file's own)
 }
 
+data CollectOptions {
+  into: cli.File,  // the folder that keeps the progress and the solved files
+}
+
 Command is cli.Cli
 EncodeOptions is cli.Cli { out as "-o --out STREAM", frames as "-n --frames" }
+CollectOptions is cli.Cli { into as "--into FOLDER" }
+
+// How one version stands.
+data Report { line: Text, exit_code: u8 }
 
 fn name_to_announce(file: Path) -> Name? { Name.of(try (try file.name()).bytes.utf8()) }
 
@@ -51,7 +66,7 @@ fn encode(file: Path, options: EncodeOptions) -> u8 {
   }
 
   schedule = Schedule { first_seed, mixture_count, announce_every: options.announce_every }
-  io.save_or_print(out, add => source.broadcast(schedule, frame => add(frame.to_bytes())))
+  io.save_or_print(out, add => source.broadcast(schedule, sent => add(sent.to_bytes())))
 
   blocks = source.description.block_count().with_noun("block", "blocks")
   mixtures = mixture_count.with_noun("mixture", "mixtures")
@@ -63,9 +78,86 @@ fn encode(file: Path, options: EncodeOptions) -> u8 {
   exit_done
 }
 
+fn read_recordings(recordings: [cli.FileOrDash]) -> Map<Version, List<Frame>> {
+  var heard = Map<Version, List<Frame>>()
+  for recording in recordings {
+    reception = scan(io.reader_or_stdin(recording.path()).read_all())
+    frames = reception.frames.size.with_noun("valid frame", "valid frames")
+    skipped = reception.skipped_bytes.with_noun("byte", "bytes")
+    io.print_error("{recording.text()}: {frames}, {skipped} skipped")
+    for found in take reception.frames { heard.get_or_insert(found.version(), []).push(found) }
+  }
+
+  heard
+}
+
+// Writes out the file if it's solved, and says how it stands.
+fn conclude(folder: Path, progress: Transfer) -> Report {
+  version = progress.version.hex()
+  match progress.stage {
+    :unannounced(_) => Report {
+      line: "{version}: frames kept until an announcement is heard",
+      exit_code: exit_unsolved,
+    }
+    :solving(attempt) => {
+      solver = attempt.solver
+      standing = if solver.needed() > 0 {
+        "{solver.rank()} of {solver.block_count} independent frames, {solver.needed()} more needed"
+      } else {
+        "a frame passed its checksum but is wrong"
+      }
+
+      Report { line: "{version} {attempt.description.name}: {standing}", exit_code: exit_unsolved }
+    }
+    :solved(file) => match collection.deliver(folder, file) {
+      :in_place(path) => Report {
+        line: "{version} {file.description.name}: solved, in {path}",
+        exit_code: exit_done,
+      }
+      :blocked(path) => Report {
+        line: "{version} {file.description.name}: solved, but a different file is in the way at {path}",
+        exit_code: exit_trouble,
+      }
+    }
+  }
+}
+
+fn collect(recordings: [cli.FileOrDash], folder: Path) -> u8 {
+  heard = read_recordings(recordings)
+  versions = if recordings.is_empty() { collection.versions(folder) } else { heard.keys() }
+  if versions.is_empty() {
+    Console.print("no valid frames were found")
+    return exit_unsolved
+  }
+
+  var lines = List<Text>(), exit_code = exit_done
+  for version in versions {
+    // Trouble with one version doesn't hold up the others.
+    report = {
+      progress = match heard.get(version) {
+        some(frames) => collection.add(folder, version, frames)
+        none => collection.load(folder, version)
+      }
+
+      conclude(folder, progress)
+    } catch e {
+      exit_code = io.report(exit_trouble, "satpass: {e}")
+      continue
+    }
+
+    lines.push(report.line)
+    exit_code = max(exit_code, report.exit_code)
+  }
+
+  // Printing comes last, since a closed pipe ends the program.
+  for line in lines { Console.print(line) }
+  exit_code
+}
+
 fn run(command: Command) -> u8 {
   match command {
     :encode(file, options) => encode(file.path(), options)
+    :collect(recordings, options) => collect(recordings, options.into.path())
   }
 }
 

@@ -1,7 +1,7 @@
 // These tests run the real main on a simulated machine.
 import server/scenarios { CommandResult, read_file, read_file_bytes, run_command, write_file }
-import ./frame
 
+const log_version = "c210e8944674e174"
 const log_text = "battery 7.9 V, panel 41 C, all is well\n"
 
 // Runs a test's commands on a machine that starts with log.txt, which is 5 blocks of 8 bytes.
@@ -13,14 +13,14 @@ fn trouble(message: Str) -> CommandResult {
   CommandResult { exit_code: 2, stderr: "satpass: {message}\n" }
 }
 
-fn frames_in(path: Str) -> List<frame.Frame> {
-  frame.scan(read_file_bytes(path) else panic("the stream was written")).frames
+fn frames_in(path: Str) -> List<Frame> {
+  scan(read_file_bytes(path) else panic("the stream was written")).frames
 }
 
 test "encode writes a stream, and says where the next one should start" with scenarios {
   with_tool(() => {
     expect run_command("encode log.txt -o a --block-size 8") == CommandResult {
-      stderr: "c210e8944674e174 log.txt: 50 mixtures of 5 blocks; the next seed is 50\n",
+      stderr: "{log_version} log.txt: 50 mixtures of 5 blocks; the next seed is 50\n",
     }
 
     expect frames_in("a").size == 54
@@ -52,5 +52,87 @@ test "encode refuses what it can't send" with scenarios {
 
     expect read_file("a") is none
     expect read_file("log.txt") == log_text
+  })
+}
+
+const solved_path = "d/{log_version}/log.txt"
+const solved_line = "{log_version} log.txt: solved, in {solved_path}\n"
+
+// Records a pass in which these seeds of log.txt were heard, after an announcement.
+fn record(path: Str, first_seed: Int, count: Int) {
+  arguments = "-o {path} --block-size 8 --first-seed {first_seed} -n {count}"
+  expect run_command("encode log.txt {arguments}").exit_code == 0
+}
+
+fn progress_line(rank: Int) -> Text {
+  "{log_version} log.txt: {rank} of 5 independent frames, {5 - rank} more needed\n"
+}
+
+test "a file is rebuilt over several passes" with scenarios {
+  with_tool(() => {
+    record("pass1", 0, 2)
+    record("pass2", 2, 12)
+    expect run_command("collect --into d pass1") == CommandResult {
+      exit_code: 1,
+      stdout: progress_line(2),
+      stderr: "pass1: 3 valid frames, 0 bytes skipped\n",
+    }
+
+    expect run_command("collect --into d pass1 pass1").stdout == progress_line(2)
+    expect run_command("collect --into d")
+      == CommandResult { exit_code: 1, stdout: progress_line(2) }
+    expect read_file(solved_path) is none
+
+    expect run_command("collect --into d pass2")
+      == CommandResult { stdout: solved_line, stderr: "pass2: 13 valid frames, 0 bytes skipped\n" }
+
+    expect read_file(solved_path) == log_text
+    expect run_command("collect --into d") == CommandResult { stdout: solved_line }
+  })
+}
+
+test "frames are saved until a later pass brings their announcement" with scenarios {
+  with_tool(() => {
+    record("mixtures", 0, 14)
+    record("announcement", 0, 0)
+    stream = read_file_bytes("mixtures") else panic("the stream was written")
+    expect run_command("collect --into d -", input: stream[1..]) == CommandResult {
+      exit_code: 1,
+      stdout: "{log_version}: frames kept until an announcement is heard\n",
+      stderr: "-: 14 valid frames, 67 bytes skipped\n",
+    }
+
+    expect run_command("collect --into d announcement").stdout == solved_line
+    expect read_file(solved_path) == log_text
+  })
+}
+
+test "two versions of one name are solved apart" with scenarios {
+  with_tool(() => {
+    record("old", 0, 14)
+    write_file("log.txt", log_text.replace("7.9", "7.4"))
+    record("new", 0, 14)
+    new_version = frames_in("new")[0].version().hex()
+    var mixed = List<u8>()
+    for at, sent in frames_in("old") { mixed += sent.to_bytes() + frames_in("new")[at].to_bytes() }
+
+    expect run_command("collect --into d -", input: mixed).stdout
+      == "{solved_line}{new_version} log.txt: solved, in d/{new_version}/log.txt\n"
+    expect read_file(solved_path) == log_text
+    expect read_file("d/{new_version}/log.txt") == read_file("log.txt")
+  })
+}
+
+test "a recording that can't be read, or has no frames, changes nothing" with scenarios {
+  with_tool(() => {
+    record("pass", 0, 2)
+    expect run_command("collect --into d pass missing").exit_code == 2
+    expect run_command("collect --into d log.txt") == CommandResult {
+      exit_code: 1,
+      stdout: "no valid frames were found\n",
+      stderr: "log.txt: 0 valid frames, 39 bytes skipped\n",
+    }
+
+    expect run_command("collect --into d") == trouble("\"d\": no such file or folder")
   })
 }

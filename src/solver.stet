@@ -1,6 +1,7 @@
 // Solves for a file's blocks by Gaussian elimination, an equation at a time.
 //
 // A peeling decoder would be quicker, but can stall on equations that do settle the file.
+import bytes { Bytes }
 import ./equation { Block, Equation, mix, xor_into }
 
 pub type Solver {
@@ -10,6 +11,8 @@ pub type Solver {
   // so that an announcement of a huge file takes no memory until its frames arrive.
   rows: Map<Int, Equation>,
 }
+
+pub Solver is Bytes
 
 pub fn Solver.new(block_count: Size, block_size: Size) -> Solver {
   Solver { block_count, block_size, rows: Map() }

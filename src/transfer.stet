@@ -1,4 +1,5 @@
 // All that has been heard of one version of a file, from its first frame until it's solved.
+import bytes { Bytes }
 import ./description { Description, Version }
 import ./equation { Equation }
 import ./frame { Frame, Mixture }
@@ -19,6 +20,10 @@ pub type Attempt {
 }
 
 pub type SolvedFile { pub readonly description: Description, pub readonly contents: List<u8> }
+
+pub Transfer is Bytes { is_saved = true }
+pub Attempt is Bytes
+pub SolvedFile is Bytes
 
 pub fn Transfer.new(version: Version) -> Transfer {
   Transfer { version, stage: :unannounced(Set()) }

@@ -1,0 +1,80 @@
+// The folder that keeps what's been collected. For each version that's been heard it has
+// VERSION.progress, and once that's solved, VERSION/NAME.
+import bytes
+import crc
+import io
+import ./description { Version }
+import ./frame { Frame }
+import ./transfer { SolvedFile, Transfer }
+
+const progress_suffix = ".progress"
+
+pub data DamagedProgress { path: Text }
+
+DamagedProgress is Shown {
+  fn text(self) -> LogLine {
+    "{@path} is damaged or from a newer satpass; to start again, remove it and collect the recordings"
+  }
+}
+
+// Where a solved file belongs, and whether something else was already there.
+pub type Delivery = in_place(Path) | blocked(Path)
+
+// Lists the versions that have progress in the folder.
+pub fn versions(folder: Path) -> List<Version> {
+  io.list_names(folder).filter_map(name => Version.from_hex(try name.strip_suffix(progress_suffix)))
+}
+
+pub fn load(folder: Path, version: Version) -> Transfer {
+  path = progress_path(folder, version)
+  decode(io.read(path), version) else fail DamagedProgress { path: path.display() }
+}
+
+// Adds frames to a version's saved progress. Other runs that add to it wait their turn.
+pub fn add(folder: Path, version: Version, frames: [Frame]) -> Transfer {
+  io.make_folders(folder)
+  path = progress_path(folder, version)
+  var latest = Transfer.new(version)
+  io.update(path, saved => {
+    latest = match saved {
+      none => Transfer.new(version)
+      some(progress) => decode(progress, version) else fail DamagedProgress { path: path.display() }
+    }
+
+    latest.hear(frames)
+    encode(latest)
+  })
+
+  latest
+}
+
+// Writes a solved file, unless its name is taken. The user may have edited an earlier copy.
+pub fn deliver(folder: Path, file: SolvedFile) -> Delivery {
+  own_folder: Path = "{folder}/{file.description.version().hex()}"
+  path: Path = "{own_folder}/{file.description.name}"
+  io.make_folders(own_folder)
+  io.save_new(path, file.contents) catch io.Error { reason: :exists, .. } {
+    if io.read(path) != file.contents { return :blocked(path) }
+  }
+
+  :in_place(path)
+}
+
+fn progress_path(folder: Path, version: Version) -> Path {
+  "{folder}/{version.hex()}{progress_suffix}"
+}
+
+// The checksum matters because one flipped bit in a saved equation would spoil the whole solution.
+fn encode(progress: Transfer) -> List<u8> {
+  var saved = bytes.encode(progress)
+  saved.put_be32(crc.crc32(0, saved))
+  saved
+}
+
+fn decode(saved: [u8], version: Version) -> Transfer? {
+  body = try saved.slice(0, saved.size - 4)
+  if saved.be32(body.size) != crc.crc32(0, body) { return none }
+
+  progress = try bytes.try_decode<Transfer>(body)
+  if progress.version == version { progress } else { none }
+}
