@@ -1,5 +1,8 @@
 // These tests run the real main on a simulated machine.
-import server/scenarios { CommandResult, read_file, read_file_bytes, run_command, write_file }
+import server/scenarios {
+  CommandResult, check_all_or_nothing, check_concurrent, main_host, read_file, read_file_bytes,
+  run_command, write_file,
+}
 
 const log_version = "c210e8944674e174"
 const log_text = "battery 7.9 V, panel 41 C, all is well\n"
@@ -134,5 +137,86 @@ test "a recording that can't be read, or has no frames, changes nothing" with sc
     }
 
     expect run_command("collect --into d") == trouble("\"d\": no such file or folder")
+  })
+}
+
+test "a solved file that's been edited is left alone, and a removed one comes back" with scenarios {
+  with_tool(() => {
+    record("pass", 0, 14)
+    _ = run_command("collect --into d pass")
+    write_file(solved_path, "my notes")
+    expect run_command("collect --into d") == CommandResult {
+      exit_code: 2,
+      stdout: "{log_version} log.txt: solved, but a different file is in the way at {solved_path}\n",
+    }
+
+    expect read_file(solved_path) == "my notes"
+
+    main_host().edit_disk(disk => { _ = disk.files.swap_remove(solved_path) })
+    expect run_command("collect --into d") == CommandResult { stdout: solved_line }
+    expect read_file(solved_path) == log_text
+  })
+}
+
+const progress_path = "d/{log_version}.progress"
+
+const damage_message = "satpass: \"{progress_path}\" is damaged or from a newer satpass; "
+  + "to start again, remove it and collect the recordings\n"
+
+test "damaged progress is reported and kept" (position: u16, is_cut: Bool) with scenarios {
+  with_tool(() => {
+    record("pass", 0, 2)
+    _ = run_command("collect --into d pass")
+    var saved = read_file_bytes(progress_path) else panic("the progress was saved")
+    at = Int(position) % saved.size
+    if is_cut { saved.truncate(at) } else { saved[at] ^= 1 }
+    write_file(progress_path, saved)
+
+    // Another version in the same run is still collected.
+    _ = run_command("encode log.txt -o other")
+    outcome = run_command("collect --into d pass other")
+    expect outcome.exit_code == 2
+    expect outcome.stderr.ends_with(damage_message)
+    expect outcome.stdout.lines() is [line] and line.contains("solved, in")
+    expect read_file_bytes(progress_path) == saved
+  })
+}
+
+test "another version's progress isn't taken for this one's" with scenarios {
+  with_tool(() => {
+    record("pass", 0, 2)
+    _ = run_command("encode log.txt -o other -n 0")
+    _ = run_command("collect --into d other")
+    saved = read_file_bytes("d/{frames_in("other")[0].version().hex()}.progress")
+    write_file(progress_path, saved else panic("the progress was saved"))
+    expect run_command("collect --into d pass").stderr.ends_with(damage_message)
+  })
+}
+
+// The folder starts with two frames. Each short pass adds to them, and the long one solves the
+// file.
+fn with_collection_begun(scene: fn()) {
+  with_tool(() => {
+    record("first", 0, 2)
+    record("short1", 2, 1)
+    record("short2", 3, 1)
+    record("long", 4, 12)
+    expect run_command("collect --into d first").stdout == progress_line(2)
+    scene()
+  })
+}
+
+test "whatever fails, a pass is kept whole or can be collected again" with scenarios {
+  command = each("collect --into d short1", "collect --into d long")
+  with_collection_begun(() => check_all_or_nothing(command, reads: ["collect --into d"]))
+}
+
+test "two runs at once act as if one ran after the other" with scenarios {
+  first = each("short1", "long", "")
+  second = each("short2", "long", "")
+  with_collection_begun(() => {
+    check_concurrent("collect --into d {first}", "collect --into d {second}", reads: [
+      "collect --into d",
+    ])
   })
 }
