@@ -21,7 +21,7 @@ type Command =
   | collect(recordings: List<cli.FileOrDash>, CollectOptions)
 
 data EncodeOptions {
-  out: cli.FileOrDash,            // where to write the stream, or - for standard output
+  out: cli.FileOrDash,            // where to write the stream
   frames: Size?,                  // how many mixtures to send (default: twice the blocks, plus 40)
   first_seed: u32 = 0,            // where to start, so that each pass has new mixtures
   block_size: BlockSize = 232,    // the bytes in a block, to which a frame adds 23
@@ -104,7 +104,7 @@ fn conclude(folder: Path, progress: Transfer) -> Report {
       standing = if solver.needed() > 0 {
         "{solver.rank()} of {solver.block_count} independent frames, {solver.needed()} more needed"
       } else {
-        "a frame passed its checksum but is wrong"
+        "a frame passed its checksum but is wrong, more needed to find it"
       }
 
       Report { line: "{version} {attempt.description.name}: {standing}", exit_code: exit_unsolved }

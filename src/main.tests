@@ -140,6 +140,30 @@ test "a recording that can't be read, or has no frames, changes nothing" with sc
   })
 }
 
+test "a wrong frame with a right checksum holds the file up until more are heard" with scenarios {
+  with_tool(() => {
+    record("pass", 0, 14)
+    var frames = frames_in("pass")
+    if edit frames[1] is :mixture(_, mixture) { mixture.payload[3] ^= 4 }
+
+    // Hear just enough to solve every block.
+    var heard = 0, outcome = CommandResult { stdout: "more needed\n" }
+    while outcome.stdout.ends_with("more needed\n") {
+      outcome = run_command("collect --into d -", input: frames[heard].to_bytes())
+      heard += 1
+    }
+
+    expect outcome.exit_code == 1
+    expect outcome.stdout
+      == "{log_version} log.txt: a frame passed its checksum but is wrong, more needed to find it\n"
+    expect read_file(solved_path) is none
+
+    rest = frames[heard..].flat_map(sent => sent.to_bytes())
+    expect run_command("collect --into d -", input: rest).stdout == solved_line
+    expect read_file(solved_path) == log_text
+  })
+}
+
 test "a solved file that's been edited is left alone, and a removed one comes back" with scenarios {
   with_tool(() => {
     record("pass", 0, 14)

@@ -14,6 +14,9 @@ pub type Solver {
 
 pub Solver is Bytes
 
+// Earlier rows cancel the whole of a redundant equation's selection, and leave this of its payload.
+pub type Outcome = independent | redundant(leftover: List<u8>)
+
 pub fn Solver.new(block_count: Size, block_size: Size) -> Solver {
   Solver { block_count, block_size, rows: Map() }
 }
@@ -25,7 +28,7 @@ pub fn Solver.rank(self) -> Size { @rows.size }
 pub fn Solver.needed(self) -> Int { @block_count - @rows.size }
 
 // Keeps what the equation adds to the earlier ones, if anything.
-pub fn Solver.add(edit self, take equation: Equation) {
+pub fn Solver.add(edit self, take equation: Equation) -> ignorable Outcome {
   require equation.payload.size == @block_size
 
   for pivot in reverse 0..@block_count {
@@ -34,9 +37,11 @@ pub fn Solver.add(edit self, take equation: Equation) {
       equation.combine(row)
     } else {
       @rows[pivot] = equation
-      return
+      return :independent
     }
   }
+
+  :redundant(equation.payload)
 }
 
 // Returns the blocks, or none if more equations are needed.

@@ -1,5 +1,6 @@
 // All that has been heard of one version of a file, from its first frame until it's solved.
 import bytes { Bytes }
+import ./cross_check
 import ./description { Description, Version }
 import ./equation { Equation }
 import ./frame { Frame, Mixture }
@@ -41,7 +42,7 @@ pub fn Transfer.hear(edit self, frames: [Frame]) {
 fn Stage.hear(edit self, heard: Frame) {
   match heard {
     :announcement(announced) => if self is :unannounced(kept) {
-      self = :solving(Attempt.new(announced, kept))
+      self = :solving(Attempt.new(announced, kept.keys()))
     }
     :mixture(_, mixture) => match edit self {
       :unannounced(kept) => { kept.add(mixture) }
@@ -51,7 +52,7 @@ fn Stage.hear(edit self, heard: Frame) {
   }
 }
 
-fn Attempt.new(announced: Description, kept: Set<Mixture>) -> Attempt {
+fn Attempt.new(announced: Description, kept: [Mixture]) -> Attempt {
   var attempt = Attempt {
     description: announced,
     mixtures: Set(),
@@ -70,6 +71,15 @@ fn Attempt.add(edit self, mixture: Mixture) {
 }
 
 fn Attempt.solve(self) -> SolvedFile? {
+  if @solver.needed() > 0 { return none }
+  if @verified_solution() is some(file) { return file }
+
+  // The blocks don't match the announced digest, so a mixture is wrong.
+  trusted = cross_check.confirmed(@mixtures.keys(), @solver.block_count, @solver.block_size)
+  Attempt.new(@description, trusted).verified_solution()
+}
+
+fn Attempt.verified_solution(self) -> SolvedFile? {
   contents = try @description.join(try @solver.solve())
   SolvedFile { description: @description, contents }
 }

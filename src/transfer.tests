@@ -59,6 +59,19 @@ test "an empty file is solved by its announcement" {
   expect transfer.summary() == "solved: "
 }
 
+test "wrong mixtures never give a wrong file, and spare ones find them out" {
+  var frames = Edition.first.mixtures(each(4, 8))
+  for at in 0..each(1, 2) {
+    if edit frames[at] is :mixture(_, mixture) { mixture.payload[0] ^= u8(1) << at }
+  }
+
+  var transfer = after_hearing([Edition.first.announcement()] + frames)
+  expect transfer.stage is :solving(_) or transfer.summary() == "solved: orbit 1"
+
+  transfer.hear(Edition.first.mixtures(20)[frames.size..])
+  expect transfer.summary() == "solved: orbit 1"
+}
+
 // Few seeds, so that duplicates and redundant frames are common.
 type Seed = u32 where it < 12
 type Sent = announcement(Edition) | mixture(Edition, Seed)
