@@ -68,6 +68,10 @@ fn read_frame(bytes: [u8]) -> (Frame, Size)? {
 
 // Finds every valid frame, wherever it starts.
 pub fn scan(recording: [u8]) -> Reception {
+  // No recording can crash the scan, or keep it going forever.
+  claim never panics
+  claim terminates
+
   var frames = List<Frame>(), at = 0, skipped_bytes = 0
   while at < recording.size {
     if read_frame(recording[at..]) is some((frame, size)) {

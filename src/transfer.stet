@@ -1,5 +1,6 @@
 // All that has been heard of one version of a file, from its first frame until it's solved.
 import bytes { Bytes }
+import sha256
 import ./cross_check
 import ./description { Description, Version }
 import ./equation { Equation }
@@ -8,6 +9,8 @@ import ./seeds
 import ./solver { Solver }
 
 pub type Transfer { pub readonly version: Version, pub readonly stage: Stage }
+  claim if @stage is :solving(attempt) { attempt.description.version() == @version }
+  claim if @stage is :solved(file) { file.description.version() == @version }
 
 pub type Stage =
   | unannounced(Set<Mixture>)  // A seed means nothing until the number of blocks is known.
@@ -19,12 +22,42 @@ pub type Attempt {
   mixtures: Set<Mixture>,
   pub readonly solver: Solver,
 }
+  claim @solver.block_size == @description.block_size
+  claim @solver.block_count == @description.block_count()
+  claim every mixture in @mixtures { mixture.payload.size == @description.block_size }
 
 pub type SolvedFile { pub readonly description: Description, pub readonly contents: List<u8> }
+  // Nothing is given out as solved unless it has the announced size and digest.
+  claim @contents.size == @description.size and sha256.sha256(@contents) == @description.digest
 
 pub Transfer is Bytes { is_saved = true }
 pub Attempt is Bytes
 pub SolvedFile is Bytes
+
+spec fn Stage.holds(self, mixture: Mixture) -> Bool {
+  match self {
+    :unannounced(kept) => kept.has(mixture)
+    :solving(attempt) => attempt.mixtures.has(mixture)
+    :solved(_) => false
+  }
+}
+
+// A mixture is of use until the file is solved, unless it turns out not to be the size of a block.
+spec fn Stage.can_use(self, mixture: Mixture) -> Bool {
+  match self {
+    :unannounced(_) => true
+    :solving(attempt) => mixture.payload.size == attempt.description.block_size
+    :solved(_) => false
+  }
+}
+
+spec fn is_among(frames: [Frame], version: Version, mixture: Mixture) -> Bool {
+  any heard in frames {
+    heard is :mixture(its_version, its_mixture)
+      and its_version == version
+      and its_mixture == mixture
+  }
+}
 
 pub fn Transfer.new(version: Version) -> Transfer {
   Transfer { version, stage: :unannounced(Set()) }
@@ -32,7 +65,42 @@ pub fn Transfer.new(version: Version) -> Transfer {
 
 // Takes in the frames that belong to this version, and solves the file if they're enough.
 pub fn Transfer.hear(edit self, frames: [Frame]) {
-  for heard in frames {
+  claim @version == old @version
+
+  // No mixture that's of use is dropped, whether it comes before or after the announcement.
+  claim every mixture: Mixture {
+    if @stage.can_use(mixture)
+        and ((old @stage).holds(mixture) or is_among(frames, @version, mixture)) {
+      @stage.holds(mixture)
+    }
+  }
+
+  // No mixture of another version gets in.
+  claim every mixture: Mixture {
+    if @stage.holds(mixture) {
+      (old @stage).holds(mixture) or is_among(frames, @version, mixture)
+    }
+  }
+
+  // A solved file stays as it is.
+  claim if old @stage is :solved(_) { identical(self, old self) }
+
+  for at, heard in frames {
+    invariant @version == old @version
+    invariant if old @stage is :solved(_) { identical(self, old self) }
+    invariant every mixture: Mixture {
+      if @stage.can_use(mixture)
+          and ((old @stage).holds(mixture) or is_among(frames[..at], @version, mixture)) {
+        @stage.holds(mixture)
+      }
+    }
+
+    invariant every mixture: Mixture {
+      if @stage.holds(mixture) {
+        (old @stage).holds(mixture) or is_among(frames[..at], @version, mixture)
+      }
+    }
+
     if heard.version() == @version { @stage.hear(heard) }
   }
 
@@ -53,13 +121,28 @@ fn Stage.hear(edit self, heard: Frame) {
 }
 
 fn Attempt.new(announced: Description, kept: [Mixture]) -> Attempt {
+  claim result.description == announced
+  claim every mixture: Mixture {
+    result.mixtures.has(mixture)
+      == (kept.has(mixture) and mixture.payload.size == result.solver.block_size)
+  }
+
   var attempt = Attempt {
     description: announced,
     mixtures: Set(),
     solver: Solver.new(announced.block_count(), announced.block_size),
   }
 
-  for mixture in kept { attempt.add(mixture) }
+  for at, next in kept {
+    invariant attempt.description == announced
+    invariant every mixture: Mixture {
+      attempt.mixtures.has(mixture)
+        == (kept[..at].has(mixture) and mixture.payload.size == attempt.solver.block_size)
+    }
+
+    attempt.add(next)
+  }
+
   attempt
 }
 
@@ -71,6 +154,8 @@ fn Attempt.add(edit self, mixture: Mixture) {
 }
 
 fn Attempt.solve(self) -> SolvedFile? {
+  claim if result is some(file) { file.description == @description }
+
   if @solver.needed() > 0 { return none }
   if @verified_solution() is some(file) { return file }
 
