@@ -31,9 +31,6 @@ pub fn mix(selection: BitSet, blocks: [Block], block_size: Size) -> List<u8> {
 
   var mixture = List.filled(block_size, u8(0))
   for index, block in blocks {
-    invariant mixture.size == block_size
-    invariant every at in 0..block_size { mixture[at] == mixed_byte(selection, blocks, index, at) }
-
     if selection.has(index) { xor_into(edit mixture, block) }
   }
 

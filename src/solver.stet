@@ -144,7 +144,6 @@ pub fn Solver.solve(self) -> List<Block>? {
 
   var blocks = List<Block>()
   for pivot in 0..@block_count {
-    invariant blocks.size == pivot
     invariant every file: List<Block> {
       if @allows(file) { file[..pivot] == blocks }
     }

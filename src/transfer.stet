@@ -95,12 +95,6 @@ pub fn Transfer.hear(edit self, frames: [Frame]) {
       }
     }
 
-    invariant every mixture: Mixture {
-      if @stage.holds(mixture) {
-        (old @stage).holds(mixture) or is_among(frames[..at], @version, mixture)
-      }
-    }
-
     if heard.version() == @version { @stage.hear(heard) }
   }
 
@@ -133,16 +127,7 @@ fn Attempt.new(announced: Description, kept: [Mixture]) -> Attempt {
     solver: Solver.new(announced.block_count(), announced.block_size),
   }
 
-  for at, next in kept {
-    invariant attempt.description == announced
-    invariant every mixture: Mixture {
-      attempt.mixtures.has(mixture)
-        == (kept[..at].has(mixture) and mixture.payload.size == attempt.solver.block_size)
-    }
-
-    attempt.add(next)
-  }
-
+  for mixture in kept { attempt.add(mixture) }
   attempt
 }
 

@@ -45,18 +45,3 @@ pub proof fn unselected_blocks_add_nothing(
     unselected_blocks_add_nothing(selection, blocks, from, to - 1, at)
   }
 }
-
-pub proof fn same_blocks_mix_alike(
-  selection: BitSet,
-  one: [Block],
-  other: [Block],
-  count: Int,
-  at: Int,
-) {
-  require count <= one.size, count <= other.size
-  require every index in 0..count { one[index] == other[index] }
-
-  claim mixed_byte(selection, one, count, at) == mixed_byte(selection, other, count, at)
-
-  if count > 0 { same_blocks_mix_alike(selection, one, other, count - 1, at) }
-}

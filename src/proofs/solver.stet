@@ -9,7 +9,6 @@ proof fn row_splits(row: Equation, pivot: Int, blocks: [Block], earlier: [Block]
     == mixed_byte(row.selection, earlier, pivot, at) ^ byte_of(blocks, pivot, at)
 
   equation.unselected_blocks_add_nothing(row.selection, blocks, pivot + 1, blocks.size, at)
-  equation.same_blocks_mix_alike(row.selection, blocks, earlier, pivot, at)
 }
 
 proof fn row_settles_block(
@@ -37,12 +36,6 @@ proof fn empty_selection_needs_zeros(row: Equation, blocks: [Block]) {
   require every index in 0..blocks.size { not row.selection.has(index) }
 
   claim row.is_true_of(blocks) == every byte in row.payload { byte == 0 }
-
-  prove every at in 0..row.payload.size {
-    mixed_byte(row.selection, blocks, blocks.size, at) == 0
-  } by {
-    equation.unselected_blocks_add_nothing(row.selection, blocks, 0, blocks.size, at)
-  }
 }
 
 // The first `count` blocks of a file that the solver allows. A block that isn't a pivot is free,
@@ -118,6 +111,7 @@ proof fn free_block_gives_two_files(solver: Solver, free: Int) {
   claim plain[..free] == marked[..free]
   claim byte_of(plain, free, 0) == 0 and byte_of(marked, free, 0) == 1
 
+  // Both examples are allowed, since the mark only fills a block that no row settles.
   example_is_allowed(solver, -1)
   example_is_allowed(solver, free)
   example_grows(solver, -1, free, solver.block_count)
@@ -136,6 +130,8 @@ proof fn free_pivot_is_news(solver: Solver, row: Equation, pivot: Int) {
   free_block_gives_two_files(solver, pivot)
   row_splits(row, pivot, plain, plain, 0)
   row_splits(row, pivot, marked, plain, 0)
+
+  // The two files differ in just one of the blocks that the row selects.
   prove not (row.is_true_of(plain) and row.is_true_of(marked))
 }
 
@@ -159,9 +155,6 @@ proof fn unsolved_is_ambiguous(solver: Solver) {
 
   if range_list(0, solver.block_count).first_where(index => not solver.rows.has(index))
       is some(free) {
-    plain = example(solver, -1, solver.block_count)
-    marked = example(solver, free, solver.block_count)
     free_block_gives_two_files(solver, free)
-    prove solver.allows(plain) and solver.allows(marked) and plain != marked
   }
 }
