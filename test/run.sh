@@ -26,6 +26,14 @@ expect_text err '246 mixtures of 103 blocks'
 expect_exit 0 "$PROGRAM" encode log.txt -o -
 cmp stream out
 
+# These are README.md's passes.
+head -c 15000 stream > pass1
+tail -c 15000 stream > pass2
+expect_exit 1 "$PROGRAM" collect --into downlink pass1
+expect_text out 'more needed'
+expect_exit 0 "$PROGRAM" collect --into downlink pass2
+cmp log.txt downlink/*/log.txt
+
 expect_exit 2 "$PROGRAM" encode missing -o stream
 expect_text err 'no such file or folder'
 
