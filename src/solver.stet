@@ -122,7 +122,8 @@ pub fn Solver.add(edit self, take equation: Equation) -> ignorable Outcome {
 pub fn Solver.solve(self) -> List<Block>? {
   claim (result is none) == (@needed() > 0)
 
-  // The answer is the only file that the equations allow.
+  // The equations allow the answer, and no other file.
+  claim if result is some(solved) { @allows(solved) }
   claim if result is some(solved) {
     every file: List<Block> {
       if @allows(file) { file == solved }
@@ -161,5 +162,7 @@ pub fn Solver.solve(self) -> List<Block>? {
     blocks.push(block)
   }
 
+  // Some file is always allowed, and it can only be this one.
+  proof example_is_allowed(self, -1)
   blocks
 }
