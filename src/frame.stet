@@ -66,23 +66,26 @@ fn read_frame(bytes: [u8]) -> (Frame, Size)? {
   (:mixture(version, mixture), end + checksum_size)
 }
 
-// Finds every valid frame, wherever it starts.
+// Finds every valid frame, wherever it starts, unless it's wholly inside another.
 pub fn scan(recording: [u8]) -> Reception {
   // No recording can crash the scan, or keep it going forever.
   claim never panics
   claim terminates
 
-  var frames = List<Frame>(), at = 0, skipped_bytes = 0
-  while at < recording.size {
-    if read_frame(recording[at..]) is some((frame, size)) {
+  var frames = List<Frame>(), at = 0, heard_to = 0, skipped_bytes = 0
+
+  // The next frame may start inside this one, even if this one is valid. It may have been cut
+  // short, and have a right checksum only because the next begins with the bytes that it lost.
+  while recording[at..].find_bytes(sync_marker) is some(distance) {
+    at += distance
+    if read_frame(recording[at..]) is some((frame, size)) and at + size > heard_to {
       frames.push(frame)
-      at += size
-    } else {
-      // A damaged frame's length can't be trusted, and the next frame may start inside it.
-      at += 1
-      skipped_bytes += 1
+      skipped_bytes += max(at - heard_to, 0)
+      heard_to = at + size
     }
+
+    at += 1
   }
 
-  Reception { frames, skipped_bytes }
+  Reception { frames, skipped_bytes: skipped_bytes + (recording.size - heard_to) }
 }

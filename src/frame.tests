@@ -37,6 +37,14 @@ test "a frame that's cut short doesn't hide the next one" {
   expect scan(concat([part, mixture(1).to_bytes(), part])).frames == [mixture(1)]
 }
 
+test "a cut frame that the next one happens to complete doesn't hide it" {
+  // One checksum in 256 ends as a sync marker starts.
+  whole = mixture(56).to_bytes()
+  expect whole.last() == sync_marker[0]
+  expect scan(concat([whole[..whole.size - 1], announcement().to_bytes()]))
+    == Reception { frames: [mixture(56), announcement()], skipped_bytes: 0 }
+}
+
 test "a frame inside another's payload isn't heard" {
   outer = Frame.mixture(Version(1), Mixture { seed: 0, payload: announcement().to_bytes() })
   expect scan(outer.to_bytes()).frames == [outer]

@@ -92,27 +92,34 @@ def check_encoder(sender):
 
 
 def record_pass(rng, listeners):
-    """Returns a recording, and the listeners of the versions that have a valid frame in it."""
-    recording, heard = bytearray(), set()
+    """Returns a recording, how many valid frames it has, and the listeners of their versions."""
+    recording, sent = bytearray(), []
     for _ in range(rng.randrange(1, 20 + len(listeners[0].sender.blocks))):
         listener = rng.choice(listeners)
         is_announcement = rng.random() < 0.03
         seed = rng.randrange(3 * len(listener.sender.blocks) + 30)
         sender = listener.sender
-        frame = bytearray(sender.announcement() if is_announcement else sender.mixture(seed))
+        whole = sender.announcement() if is_announcement else sender.mixture(seed)
+        sent.append((len(recording), whole, listener, is_announcement, seed))
+        frame = bytearray(whole)
         fate = rng.choice(["heard", "heard", "flipped", "cut"])
         if fate == "flipped":
             frame[rng.randrange(len(frame))] ^= 1 << rng.randrange(8)
         elif fate == "cut":
-            del frame[rng.randrange(len(frame) - 4):]  # Noise could supply a missing byte or two.
-        else:
+            # If its last byte is the one that frames start with, the next frame can stand in for it.
+            del frame[-1 if frame[-1] == frame[0] else rng.randrange(len(frame)):]
+        recording += frame + rng.randbytes(rng.choice([0, 0, 7]))
+
+    frame_count, heard = 0, set()
+    for start, whole, listener, is_announcement, seed in sent:
+        if recording.startswith(whole, start):
+            frame_count += 1
             heard.add(listener)
             if is_announcement:
                 listener.is_announced = True
             else:
                 listener.hear(seed)
-        recording += frame + rng.randbytes(rng.choice([0, 0, 7]))
-    return recording, heard
+    return recording, frame_count, heard
 
 
 def check_mission(rng, folder, size, block_size):
@@ -123,10 +130,11 @@ def check_mission(rng, folder, size, block_size):
 
     listeners = [Listener(sender, folder) for sender in senders]
     while not all(listener.is_solved() for listener in listeners):
-        recording, heard = record_pass(rng, listeners)
+        recording, frame_count, heard = record_pass(rng, listeners)
         outcome = run(["collect", "--into", folder, "-"], recording)
         expected = sorted(each.line() for each in heard) or ["no valid frames were found"]
         assert sorted(outcome.stdout.decode().splitlines()) == expected, (outcome, expected)
+        assert outcome.stderr.startswith(b"-: %d valid frame" % frame_count), (outcome, frame_count)
         is_done = heard and all(each.is_solved() for each in heard)
         assert outcome.returncode == (0 if is_done else 1), outcome
         for listener in listeners:
