@@ -34,6 +34,11 @@ pub fn Version.from_hex(text: Str) -> Version? {
 }
 
 pub fn Description.of_file(name: Name, contents: [u8], block_size: BlockSize) -> Description {
+  claim fails == (contents.size > block_size * 65_535)
+  claim if succeeds {
+    result.name == name and result.block_size == block_size and result.describes(contents)
+  }
+
   if contents.size > block_size * max_block_count {
     fail TooManyBlocks { least_block_size: contents.size.ceil_div(max_block_count) }
   }
@@ -62,17 +67,42 @@ pub fn Description.version(self) -> Version { Version(sha256.sha256(@to_bytes())
 
 pub fn Description.block_count(self) -> Size { Int(@size).ceil_div(@block_size) }
 
+pub spec fn Description.has_shape(self, blocks: [Block]) -> Bool {
+  blocks.size == @block_count() and every block in blocks { block.size == @block_size }
+}
+
+// Whether these are the described file's contents, and its blocks.
+pub spec fn Description.is_cut_into(self, contents: [u8], blocks: [Block]) -> Bool {
+  @describes(contents) and @has_shape(blocks) and contents.is_prefix_of(end_to_end(blocks))
+}
+
+spec fn end_to_end(blocks: [Block]) -> [u8] { blocks.flat_map(block => block) }
+
 // Cuts the file into blocks, and fills the last one with zeros.
 pub fn Description.split(self, contents: [u8]) -> List<Block> {
-  contents.chunks(@block_size).map(chunk => {
-    var block = copy chunk
+  claim if @describes(contents) { @is_cut_into(contents, result) }
+
+  var blocks = List<Block>()
+  for index in 0..contents.size.ceil_div(@block_size) {
+    invariant blocks.size == index and every block in blocks { block.size == @block_size }
+    invariant end_to_end(blocks).size == index * @block_size
+    invariant contents.first_items(index * @block_size).is_prefix_of(end_to_end(blocks))
+
+    var block = copy contents[index * @block_size..].first_items(@block_size)
     block.grow_to(@block_size, 0)
-    block
-  })
+    blocks.push(block)
+  }
+
+  blocks
 }
 
 // Puts the blocks together. Returns none unless they make the file that's described.
 pub fn Description.join(self, blocks: [Block]) -> List<u8>? {
+  // The blocks that a file was cut into give that file back.
+  claim every sent: List<u8> {
+    if @is_cut_into(sent, blocks) { result == sent }
+  }
+
   var contents = List<u8>()
   for block in blocks { contents.extend(block) }
   contents.truncate(@size)
