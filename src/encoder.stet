@@ -12,9 +12,12 @@ pub type Interval = Int where it >= 1, "has to be at least 1"
 pub data Schedule { first_seed: u32, mixture_count: Size, announce_every: Interval }
   where first_seed + mixture_count <= seed_count
 
-pub type Encoder { pub readonly description: Description, blocks: List<Block> }
+pub type Encoder { pub readonly description: Description, pub readonly blocks: List<Block> }
+  claim @description.has_shape(@blocks)
 
 pub fn Encoder.new(name: Name, contents: [u8], block_size: BlockSize) -> Encoder {
+  claim if succeeds { result.description.is_cut_into(contents, result.blocks) }
+
   description = Description.of_file(name, contents, block_size)
   Encoder { description, blocks: description.split(contents) }
 }
@@ -23,6 +26,8 @@ pub fn Encoder.new(name: Name, contents: [u8], block_size: BlockSize) -> Encoder
 pub fn Encoder.default_mixture_count(self) -> Size { 2 * (@blocks.size + 20) }
 
 pub fn Encoder.mixture(self, seed: u32) -> Mixture {
+  claim result.seed == seed and result.is_true_of(@description, @blocks)
+
   selection = seeds.selection(seed, @blocks.size)
   Mixture { seed, payload: mix(selection, @blocks, @description.block_size) }
 }

@@ -2,6 +2,8 @@
 // layout.
 import crc
 import ./description { Description, Version, max_block_size }
+import ./equation { Block, Equation }
+import ./seeds
 
 const sync_marker: [u8; 4] = [0x1a, 0xcf, 0xfc, 0x1d]
 const announcement_kind: u8 = 'A'
@@ -18,6 +20,24 @@ pub type Frame = announcement(Description) | mixture(Version, Mixture)
 
 // What was found in a recording. The skipped bytes are noise and damaged frames.
 pub data Reception { frames: List<Frame>, skipped_bytes: Size }
+
+pub fn Mixture.equation(self, block_count: Size) -> Equation {
+  Equation { selection: seeds.selection(@seed, block_count), payload: @payload }
+}
+
+// Whether this is a right mixture for a file that has this description and these blocks.
+pub spec fn Mixture.is_true_of(self, description: Description, blocks: [Block]) -> Bool {
+  @payload.size == description.block_size
+    and @equation(description.block_count()).is_true_of(blocks)
+}
+
+pub spec fn Frame.is_true_of(self, description: Description, blocks: [Block]) -> Bool {
+  match self {
+    :announcement(announced) => announced == description
+    :mixture(version, mixture) =>
+      version == description.version() and mixture.is_true_of(description, blocks)
+  }
+}
 
 pub fn Frame.version(self) -> Version {
   match self {

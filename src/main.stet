@@ -43,6 +43,15 @@ data Report { line: Text, exit_code: u8 }
 fn name_to_announce(file: Path) -> Name? { Name.of(try (try file.name()).bytes.utf8()) }
 
 fn encode(file: Path, options: EncodeOptions) -> u8 {
+  // Every frame that's written is true of the file that was read.
+  claim before Frame.to_bytes(sent) {
+    last io.read(from, _) returned contents
+      and from == file
+      and last Encoder.new returned source
+      and source.description.is_cut_into(contents, source.blocks)
+      and sent.is_true_of(source.description, source.blocks)
+  }
+
   out = options.out.path()
   if out is some(stream) and io.is_same_file(file, stream) {
     fail error.other("--out would replace the file that's being encoded")

@@ -3,9 +3,7 @@ import bytes { Bytes }
 import sha256
 import ./cross_check
 import ./description { Description, Version }
-import ./equation { Equation }
 import ./frame { Frame, Mixture }
-import ./seeds
 import ./solver { Solver }
 
 pub type Transfer { pub readonly version: Version, pub readonly stage: Stage }
@@ -135,7 +133,7 @@ fn Attempt.add(edit self, mixture: Mixture) {
   if mixture.payload.size != @solver.block_size { return }
 
   is_new = @mixtures.add(mixture)
-  if is_new and @solver.needed() > 0 { @solver.add(equation_of(mixture, @solver.block_count)) }
+  if is_new and @solver.needed() > 0 { @solver.add(mixture.equation(@solver.block_count)) }
 }
 
 fn Attempt.solve(self) -> SolvedFile? {
@@ -152,8 +150,4 @@ fn Attempt.solve(self) -> SolvedFile? {
 fn Attempt.verified_solution(self) -> SolvedFile? {
   contents = try @description.join(try @solver.solve())
   SolvedFile { description: @description, contents }
-}
-
-fn equation_of(mixture: Mixture, block_count: Size) -> Equation {
-  Equation { selection: seeds.selection(mixture.seed, block_count), payload: mixture.payload }
 }

@@ -1,4 +1,5 @@
 import ./encoder { Encoder }
+import ./seeds
 
 // Two versions of one file, each of four blocks.
 table Edition | contents: Str {
