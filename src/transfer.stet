@@ -3,12 +3,16 @@ import bytes { Bytes }
 import sha256
 import ./cross_check
 import ./description { Description, Version }
+import ./equation { Block }
 import ./frame { Frame, Mixture }
 import ./solver { Solver }
 
 pub type Transfer { pub readonly version: Version, pub readonly stage: Stage }
   claim if @stage is :solving(attempt) { attempt.description.version() == @version }
   claim if @stage is :solved(file) { file.description.version() == @version }
+  claim every method {
+    if (old @stage).is_in_step() { @stage.is_in_step() }
+  }
 
 pub type Stage =
   | unannounced(Set<Mixture>)  // A seed means nothing until the number of blocks is known.
@@ -31,6 +35,27 @@ pub type SolvedFile { pub readonly description: Description, pub readonly conten
 pub Transfer is Bytes { is_saved = true }
 pub Attempt is Bytes
 pub SolvedFile is Bytes
+
+// Whether a file with these blocks would have given every mixture that's kept.
+spec fn Attempt.fits(self, blocks: [Block]) -> Bool {
+  @description.has_shape(blocks)
+    and every mixture in @mixtures { mixture.is_true_of(@description, blocks) }
+}
+
+// The solver knows just what the kept mixtures say, unless those contradict each other. This isn't
+// a claim on the type, since loading saved progress would then have to solve it all again to test
+// it.
+spec fn Attempt.is_in_step(self) -> Bool {
+  every sent: List<Block> {
+    if @fits(sent) {
+      every file: List<Block> { @solver.allows(file) == @fits(file) }
+    }
+  }
+}
+
+spec fn Stage.is_in_step(self) -> Bool {
+  if self is :solving(attempt) { attempt.is_in_step() } else { true }
+}
 
 spec fn Stage.holds(self, mixture: Mixture) -> Bool {
   match self {
@@ -58,6 +83,8 @@ spec fn is_among(frames: [Frame], version: Version, mixture: Mixture) -> Bool {
 }
 
 pub fn Transfer.new(version: Version) -> Transfer {
+  claim result.stage.is_in_step()
+
   Transfer { version, stage: :unannounced(Set()) }
 }
 
@@ -85,6 +112,7 @@ pub fn Transfer.hear(edit self, frames: [Frame]) {
 
   for at, heard in frames {
     invariant @version == old @version
+    invariant if (old @stage).is_in_step() { @stage.is_in_step() }
     invariant if old @stage is :solved(_) { identical(self, old self) }
     invariant every mixture: Mixture {
       if @stage.can_use(mixture)
@@ -113,7 +141,7 @@ fn Stage.hear(edit self, heard: Frame) {
 }
 
 fn Attempt.new(announced: Description, kept: [Mixture]) -> Attempt {
-  claim result.description == announced
+  claim result.description == announced and result.is_in_step()
   claim every mixture: Mixture {
     result.mixtures.has(mixture)
       == (kept.has(mixture) and mixture.payload.size == result.solver.block_size)
@@ -125,11 +153,19 @@ fn Attempt.new(announced: Description, kept: [Mixture]) -> Attempt {
     solver: Solver.new(announced.block_count(), announced.block_size),
   }
 
-  for mixture in kept { attempt.add(mixture) }
+  for mixture in kept {
+    invariant attempt.is_in_step()
+
+    attempt.add(mixture)
+  }
+
   attempt
 }
 
 fn Attempt.add(edit self, mixture: Mixture) {
+  claim if (old self).is_in_step() { @is_in_step() }
+
+  proof solver.full_rank_allows_one_file(@solver)
   if mixture.payload.size != @solver.block_size { return }
 
   is_new = @mixtures.add(mixture)

@@ -158,3 +158,50 @@ proof fn unsolved_is_ambiguous(solver: Solver) {
     free_block_gives_two_files(solver, free)
   }
 }
+
+// Two allowed files that agree up to a pivot agree in its block too.
+proof fn pivot_is_settled(solver: Solver, pivot: Int, one: [Block], other: [Block]) {
+  require solver.rows.has(pivot), solver.allows(one), solver.allows(other)
+  require one[..pivot] == other[..pivot]
+
+  claim one[pivot] == other[pivot]
+
+  row = solver.rows[pivot]
+  earlier = one[..pivot]
+  block = range_list(0, solver.block_size).map(at => {
+    mixed_byte(row.selection, earlier, pivot, at) ^ row.payload[at]
+  })
+
+  row_settles_block(row, pivot, one, earlier, block)
+  row_settles_block(row, pivot, other, earlier, block)
+}
+
+proof fn pivots_settle_blocks(solver: Solver, count: Int, one: [Block], other: [Block]) {
+  require 0 <= count <= solver.block_count, every pivot in 0..count { solver.rows.has(pivot) }
+  require solver.allows(one), solver.allows(other)
+
+  claim one[..count] == other[..count]
+
+  if count > 0 {
+    pivots_settle_blocks(solver, count - 1, one, other)
+    pivot_is_settled(solver, count - 1, one, other)
+  }
+}
+
+pub proof fn full_rank_allows_one_file(solver: Solver) {
+  claim solver.needed() >= 0
+  claim every one: List<Block> {
+    every other: List<Block> {
+      if solver.needed() == 0 and solver.allows(one) and solver.allows(other) { one == other }
+    }
+  }
+
+  rank_counts_pivots(solver)
+  prove every one: List<Block> {
+    every other: List<Block> {
+      if solver.needed() == 0 and solver.allows(one) and solver.allows(other) { one == other }
+    }
+  } by {
+    pivots_settle_blocks(solver, solver.block_count, one, other)
+  }
+}
