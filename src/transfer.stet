@@ -82,8 +82,46 @@ spec fn is_among(frames: [Frame], version: Version, mixture: Mixture) -> Bool {
   }
 }
 
+// A file as its sender has it. Only claims use this.
+type Original { description: Description, contents: List<u8>, blocks: List<Block> }
+  claim @description.is_cut_into(@contents, @blocks)
+
+// Whether all that has been taken in is true of the file that was sent.
+spec fn Stage.is_true_of(self, sent: Original) -> Bool {
+  @is_about(sent) and every mixture: Mixture {
+    if @holds(mixture) { mixture.is_true_of(sent.description, sent.blocks) }
+  }
+}
+
+spec fn Stage.is_about(self, sent: Original) -> Bool {
+  match self {
+    :unannounced(_) => true
+    :solving(attempt) => attempt.description == sent.description
+    :solved(file) => file.description == sent.description and file.contents == sent.contents
+  }
+}
+
+// Whether none of this version's frames is wrong. Those of other versions may say anything.
+spec fn are_true_of(frames: [Frame], version: Version, sent: Original) -> Bool {
+  every heard in frames {
+    if heard.version() == version { heard.is_true_of(sent.description, sent.blocks) }
+  }
+}
+
+// Whether some other file would have given all the same mixtures.
+spec fn Attempt.could_be_other_than(self, blocks: [Block]) -> Bool {
+  any other: List<Block> { @fits(other) and other != blocks }
+}
+
+spec fn is_announced_in(frames: [Frame], version: Version) -> Bool {
+  any heard in frames {
+    heard is :announcement(announced) and announced.version() == version
+  }
+}
+
 pub fn Transfer.new(version: Version) -> Transfer {
-  claim result.stage.is_in_step()
+  claim result.version == version and result.stage.is_in_step()
+  claim every sent: Original { result.stage.is_true_of(sent) }
 
   Transfer { version, stage: :unannounced(Set()) }
 }
@@ -107,12 +145,43 @@ pub fn Transfer.hear(edit self, frames: [Frame]) {
     }
   }
 
+  // No announcement is missed or forgotten.
+  claim (@stage is :unannounced(_))
+    == (old @stage is :unannounced(_) and not is_announced_in(frames, @version))
+
+  // If no frame is wrong, then a solved file is exactly the one that was sent, and an announced
+  // file is left unsolved only while the mixtures can't tell it from another.
+  claim every sent: Original {
+    if (old @stage).is_in_step()
+        and (old @stage).is_true_of(sent)
+        and are_true_of(frames, @version, sent) {
+      @stage.is_true_of(sent)
+        and if @stage is :solving(attempt) {
+          attempt.solver.needed() > 0 and attempt.could_be_other_than(sent.blocks)
+        }
+    }
+  }
+
   // A solved file stays as it is.
   claim if old @stage is :solved(_) { identical(self, old self) }
 
   for at, heard in frames {
     invariant @version == old @version
     invariant if (old @stage).is_in_step() { @stage.is_in_step() }
+    invariant (@stage is :unannounced(_))
+      == (old @stage is :unannounced(_) and not is_announced_in(frames[..at], @version))
+    invariant every sent: Original {
+      if (old @stage).is_about(sent) and are_true_of(frames, @version, sent) {
+        @stage.is_about(sent)
+      }
+    }
+
+    invariant every mixture: Mixture {
+      if @stage.holds(mixture) {
+        (old @stage).holds(mixture) or is_among(frames, @version, mixture)
+      }
+    }
+
     invariant if old @stage is :solved(_) { identical(self, old self) }
     invariant every mixture: Mixture {
       if @stage.can_use(mixture)
@@ -122,6 +191,12 @@ pub fn Transfer.hear(edit self, frames: [Frame]) {
     }
 
     if heard.version() == @version { @stage.hear(heard) }
+  }
+
+  prove every sent: Original {
+    if (old @stage).is_true_of(sent) and are_true_of(frames, @version, sent) {
+      @stage.is_true_of(sent) and if @stage is :solving(attempt) { attempt.fits(sent.blocks) }
+    }
   }
 
   if @stage is :solving(attempt) and attempt.solve() is some(file) { @stage = :solved(file) }
@@ -174,7 +249,16 @@ fn Attempt.add(edit self, mixture: Mixture) {
 
 fn Attempt.solve(self) -> SolvedFile? {
   claim if result is some(file) { file.description == @description }
+  claim every sent: Original {
+    if @is_in_step() and @description == sent.description and @fits(sent.blocks) {
+      match result {
+        some(file) => file.contents == sent.contents
+        none => @solver.needed() > 0 and @could_be_other_than(sent.blocks)
+      }
+    }
+  }
 
+  proof solver.missing_rank_allows_two_files(@solver)
   if @solver.needed() > 0 { return none }
   if @verified_solution() is some(file) { return file }
 
@@ -184,6 +268,13 @@ fn Attempt.solve(self) -> SolvedFile? {
 }
 
 fn Attempt.verified_solution(self) -> SolvedFile? {
+  claim if result is some(file) { file.description == @description }
+  claim every sent: Original {
+    if @solver.needed() <= 0 and @description == sent.description and @solver.allows(sent.blocks) {
+      result is some(file) and file.contents == sent.contents
+    }
+  }
+
   contents = try @description.join(try @solver.solve())
   SolvedFile { description: @description, contents }
 }

@@ -205,3 +205,14 @@ pub proof fn full_rank_allows_one_file(solver: Solver) {
     pivots_settle_blocks(solver, solver.block_count, one, other)
   }
 }
+
+pub proof fn missing_rank_allows_two_files(solver: Solver) {
+  claim if solver.needed() > 0 {
+    any one: List<Block> {
+      any other: List<Block> { solver.allows(one) and solver.allows(other) and one != other }
+    }
+  }
+
+  rank_counts_pivots(solver)
+  if solver.needed() > 0 { unsolved_is_ambiguous(solver) }
+}
