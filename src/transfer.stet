@@ -7,6 +7,8 @@ import ./equation { Block }
 import ./frame { Frame, Mixture }
 import ./solver { Solver }
 
+part proofs/transfer
+
 pub type Transfer { pub readonly version: Version, pub readonly stage: Stage }
   claim if @stage is :solving(attempt) { attempt.description.version() == @version }
   claim if @stage is :solved(file) { file.description.version() == @version }
@@ -113,6 +115,30 @@ spec fn Attempt.could_be_other_than(self, blocks: [Block]) -> Bool {
   any other: List<Block> { @fits(other) and other != blocks }
 }
 
+// Whether the mixture could raise the count. A duplicate can't, and nor can one of the wrong size
+// or one that follows from those that are kept. If they contradict each other, nothing follows.
+spec fn Attempt.is_news(self, mixture: Mixture) -> Bool {
+  not @mixtures.has(mixture)
+    and mixture.payload.size == @description.block_size
+    and not @implies(mixture)
+}
+
+spec fn Attempt.implies(self, mixture: Mixture) -> Bool {
+  @is_in_step() and @is_consistent() and every file: List<Block> {
+    if @fits(file) { mixture.is_true_of(@description, file) }
+  }
+}
+
+spec fn Attempt.is_consistent(self) -> Bool {
+  any file: List<Block> { @fits(file) }
+}
+
+spec fn Attempt.has_news_in(self, frames: [Frame], version: Version) -> Bool {
+  any heard in frames {
+    heard is :mixture(its_version, mixture) and its_version == version and @is_news(mixture)
+  }
+}
+
 spec fn is_announced_in(frames: [Frame], version: Version) -> Bool {
   any heard in frames {
     heard is :announcement(announced) and announced.version() == version
@@ -162,6 +188,18 @@ pub fn Transfer.hear(edit self, frames: [Frame]) {
     }
   }
 
+  // Duplicate and redundant frames leave the count as it was, and never finish the file.
+  claim if old @stage is :solving(before)
+      and before.solver.needed() > 0
+      and not before.has_news_in(frames, @version) {
+    @stage is :solving(after) and after.solver.needed() == before.solver.needed()
+  }
+
+  // The count never goes back, and a frame adds at most one to it.
+  claim if old @stage is :solving(before) and @stage is :solving(after) {
+    before.solver.rank() <= after.solver.rank() <= before.solver.rank() + frames.size
+  }
+
   // A solved file stays as it is.
   claim if old @stage is :solved(_) { identical(self, old self) }
 
@@ -180,6 +218,13 @@ pub fn Transfer.hear(edit self, frames: [Frame]) {
       if @stage.holds(mixture) {
         (old @stage).holds(mixture) or is_among(frames, @version, mixture)
       }
+    }
+
+    invariant if old @stage is :solving(before) {
+      @stage is :solving(after)
+        and after.description == before.description
+        and before.solver.rank() <= after.solver.rank() <= before.solver.rank() + at
+        and if not before.has_news_in(frames, @version) { identical(after.solver, before.solver) }
     }
 
     invariant if old @stage is :solved(_) { identical(self, old self) }

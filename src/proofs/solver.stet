@@ -216,3 +216,34 @@ pub proof fn missing_rank_allows_two_files(solver: Solver) {
   rank_counts_pivots(solver)
   if solver.needed() > 0 { unsolved_is_ambiguous(solver) }
 }
+
+proof fn fewer_files_keep_pivot(loose: Solver, strict: Solver, pivot: Int) {
+  require loose.block_count == strict.block_count, loose.rows.has(pivot)
+  require every file: List<Block> {
+    if strict.allows(file) { loose.allows(file) }
+  }
+
+  claim strict.rows.has(pivot)
+
+  if not strict.rows.has(pivot) {
+    free_block_gives_two_files(strict, pivot)
+    plain = example(strict, -1, strict.block_count)
+    marked = example(strict, pivot, strict.block_count)
+    pivot_is_settled(loose, pivot, plain, marked)
+  }
+}
+
+pub proof fn fewer_files_need_more_rank(loose: Solver, strict: Solver) {
+  require loose.block_count == strict.block_count
+  require every file: List<Block> {
+    if strict.allows(file) { loose.allows(file) }
+  }
+
+  claim loose.rank() <= strict.rank()
+
+  prove every pivot, _ in loose.rows { strict.rows.has(pivot) } by {
+    fewer_files_keep_pivot(loose, strict, pivot)
+  }
+
+  pigeonhole(loose.rows.keys(), pivot => pivot, strict.rows.keys())
+}
