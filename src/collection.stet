@@ -3,6 +3,7 @@
 import bytes
 import crc
 import io
+import system { components_of }
 import ./description { Version }
 import ./frame { Frame }
 import ./transfer { SolvedFile, Transfer }
@@ -19,6 +20,13 @@ DamagedProgress is Shown {
 
 // Where a solved file belongs, and whether something else was already there.
 pub type Delivery = in_place(Path) | blocked(Path)
+
+// Whether the path is the folder's, followed by just these names. No file has an invalid path.
+pub spec fn is_below(path: Path, folder: Path, names: [List<u8>]) -> Bool {
+  not path.is_valid()
+    or (path.bytes.starts_with("/") == folder.bytes.starts_with("/")
+      and components_of(path.bytes) == components_of(folder.bytes) + names)
+}
 
 // Lists the versions that have progress in the folder.
 pub fn versions(folder: Path) -> List<Version> {
@@ -50,8 +58,9 @@ pub fn add(folder: Path, version: Version, frames: [Frame]) -> Transfer {
 
 // Writes a solved file, unless its name is taken. The user may have edited an earlier copy.
 pub fn deliver(folder: Path, file: SolvedFile) -> Delivery {
-  own_folder: Path = "{folder}/{file.description.version().hex()}"
-  path: Path = "{own_folder}/{file.description.name}"
+  proof description.name_stays_in_its_folder(file.description.name)
+  own_folder = entry(folder, file.description.version().hex())
+  path = entry(own_folder, file.description.name)
   io.make_folders(own_folder)
   io.save_new(path, file.contents) catch io.Error { reason: :exists, .. } {
     if io.read(path) != file.contents { return :blocked(path) }
@@ -61,7 +70,20 @@ pub fn deliver(folder: Path, file: SolvedFile) -> Delivery {
 }
 
 fn progress_path(folder: Path, version: Version) -> Path {
-  "{folder}/{version.hex()}{progress_suffix}"
+  claim if succeeds {
+    is_below(result, folder, [version.hex().bytes + ".progress"])
+  }
+
+  entry(folder, "{version.hex()}{progress_suffix}")
+}
+
+// `inside` is used in place of a path in quotes, since a proof can follow it.
+fn entry(folder: Path, name: Str) -> Path {
+  proved require not name.has('/')
+  claim if succeeds { is_below(result, folder, [name.bytes]) }
+  claim if succeeds and result.is_valid() { folder.is_valid() }
+
+  folder.inside(name) else fail io.error(folder, :invalid)
 }
 
 // The checksum matters because one flipped bit in a saved equation would spoil the whole solution.

@@ -3,6 +3,8 @@ import codec
 import sha256
 import ./equation { Block }
 
+part proofs/description
+
 // These limits keep a block's size and the number of blocks within 16 bits.
 pub const max_block_size = 65_535
 pub const max_block_count = 65_535

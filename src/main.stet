@@ -3,11 +3,11 @@ import cli
 import error
 import io
 import system
-import ./collection
+import ./collection { is_below }
 import ./description { BlockSize, Name, TooManyBlocks, Version, max_block_size }
 import ./encoder { Encoder, Interval, Schedule, seed_count }
 import ./frame { Frame, scan }
-import ./transfer { Transfer }
+import ./transfer { SolvedFile, Transfer }
 
 // A run exits with the highest code that applies to any version.
 const exit_done: u8 = 0
@@ -132,6 +132,24 @@ fn conclude(folder: Path, progress: Transfer) -> Report {
 }
 
 fn collect(recordings: [cli.FileOrDash], folder: Path) -> u8 {
+  // Nothing is made but the folder, and VERSION.progress, VERSION/ and VERSION/NAME in it. Only
+  // progress is ever replaced, and only a file that has its announced digest is written out.
+  claim never uses files except [files.read, io.make_folders, io.update, io.save_new]
+  claim before io.make_folders(path, _) {
+    path == folder or any version: Version { is_below(path, folder, [version.hex().bytes]) }
+  }
+
+  claim before io.update(path, _, _, _) {
+    any version: Version { is_below(path, folder, [version.hex().bytes + ".progress"]) }
+  }
+
+  claim before io.save_new(path, contents, _) {
+    any file: SolvedFile {
+      is_below(path, folder, [file.description.version().hex().bytes, file.description.name.bytes])
+        and contents == file.contents
+    }
+  }
+
   heard = read_recordings(recordings)
   versions = if recordings.is_empty() { collection.versions(folder) } else { heard.keys() }
   if versions.is_empty() {

@@ -34,6 +34,21 @@ expect_text out 'more needed'
 expect_exit 0 "$PROGRAM" collect --into downlink pass2
 cmp log.txt downlink/*/log.txt
 
+# A link that's been planted in the collection can't lead a write out of it.
+version=$(basename downlink/*.progress .progress)
+mkdir outside
+echo mine > outside/mine
+for link in "$version ../outside" "$version.progress ../outside/new" \
+    "$version/log.txt ../../outside/mine" "$version/log.txt ../../outside/new"; do
+  set -- $link
+  rm -rf planted
+  mkdir -p "$(dirname "planted/$1")"
+  ln -s "$2" "planted/$1"
+  expect_exit 2 "$PROGRAM" collect --into planted stream
+  [ "$(ls -A outside)" = mine ]
+  expect_text outside/mine mine
+done
+
 expect_exit 2 "$PROGRAM" encode missing -o stream
 expect_text err 'no such file or folder'
 
