@@ -48,11 +48,23 @@ pub fn Description.of_file(name: Name, contents: [u8], block_size: BlockSize) ->
   Description { name, size: u32(contents.size), block_size, digest: sha256.sha256(contents) }
 }
 
+// An announcement's payload, as README.md lays it out.
+pub spec fn Description.layout(self) -> [u8] {
+  big_endian_bytes(@size, 4) + big_endian_bytes(@block_size, 2) + @digest[..] + @name.bytes
+}
+
 pub fn Description.to_bytes(self) -> List<u8> {
+  claim result == @layout()
+
   concat([@size.be_bytes(), u16(@block_size).be_bytes(), @digest, @name])
 }
 
 pub fn Description.from_bytes(bytes: [u8]) -> Description? {
+  claim if result is some(description) { description.layout() == bytes }
+  claim every sent: Description {
+    if sent.layout() == bytes { result == sent }
+  }
+
   size = try bytes.be32(0)
   block_size = try BlockSize.of(try bytes.be16(4))
   if Int(size) > block_size * max_block_count { return none }

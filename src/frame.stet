@@ -5,6 +5,8 @@ import ./description { Description, Version, max_block_size }
 import ./equation { Block, Equation }
 import ./seeds
 
+part proofs/frame
+
 const sync_marker: [u8; 4] = [0x1a, 0xcf, 0xfc, 0x1d]
 const announcement_kind: u8 = 'A'
 const mixture_kind: u8 = 'M'
@@ -46,7 +48,33 @@ pub fn Frame.version(self) -> Version {
   }
 }
 
+// A frame's bytes, as README.md lays them out. An announcement has no use for its seed.
+pub spec fn Frame.layout(self, unused_seed: u32) -> [u8] {
+  match self {
+    :announcement(description) => fields('A', @version(), unused_seed, description.layout())
+    :mixture(version, mixture) => fields('M', version, mixture.seed, mixture.payload)
+  }
+}
+
+spec fn fields(kind: u8, version: Version, seed: u32, payload: [u8]) -> [u8] {
+  checked = [0x1a, 0xcf, 0xfc, 0x1d, kind]
+    + big_endian_bytes(u64(version), 8)
+    + big_endian_bytes(seed, 4)
+    + big_endian_bytes(payload.size, 2)
+    + payload
+  checked + big_endian_bytes(crc.crc32_of(0, checked), 4)
+}
+
+// Whether the bytes start with this frame, undamaged, and it has this size.
+spec fn Frame.starts(self, bytes: [u8], size: Int) -> Bool {
+  opaque
+
+  0 <= size <= bytes.size and bytes[..size] == @layout(bytes.be32(13) else 0)
+}
+
 pub fn Frame.to_bytes(self) -> List<u8> {
+  claim result == @layout(0)
+
   match self {
     :announcement(description) => framed(announcement_kind, @version(), 0, description.to_bytes())
     :mixture(version, mixture) => framed(mixture_kind, version, mixture.seed, mixture.payload)
@@ -54,6 +82,8 @@ pub fn Frame.to_bytes(self) -> List<u8> {
 }
 
 fn framed(kind: u8, version: Version, seed: u32, payload: [u8]) -> List<u8> {
+  claim result == fields(kind, version, seed, payload)
+
   var bytes = copy sync_marker[..]
   bytes.push(kind)
   bytes.put_be64(u64(version))
@@ -66,6 +96,19 @@ fn framed(kind: u8, version: Version, seed: u32, payload: [u8]) -> List<u8> {
 
 // Returns the valid frame that the bytes start with, if any, and its size.
 fn read_frame(bytes: [u8]) -> (Frame, Size)? {
+  claim if result is some((frame, size)) { frame.starts(bytes, size) }
+  claim every sent: Frame {
+    every size: Size {
+      if sent.starts(bytes, size) { result == (sent, size) }
+    }
+  }
+
+  prove every sent: Frame {
+    every size: Size { sent.starts(bytes, size) == sent.is_read_from(bytes, size) }
+  } by {
+    frame_reads_back(sent, bytes, size)
+  }
+
   header = try bytes.slice(0, header_size)
   kind = header[4]
   if not header.starts_with(sync_marker) { return none }

@@ -1,0 +1,76 @@
+part of frame
+
+// What a reader sees at each field's offset.
+spec fn reads_as(bytes: [u8], kind: u8, version: Version, seed: u32, payload: [u8]) -> Bool {
+  end = 19 + payload.size
+  end + 4 <= bytes.size
+    and bytes[..4] == [0x1a, 0xcf, 0xfc, 0x1d]
+    and bytes[4] == kind
+    and bytes.load_be64(5) == u64(version)
+    and bytes.load_be32(13) == seed
+    and bytes.load_be16(17) == payload.size
+    and bytes[19..end] == payload
+    and bytes.load_be32(end) == crc.crc32_of(0, bytes[..end])
+}
+
+proof fn number_reads_back(bytes: [u8], at: Int, count: Int, number: Int) {
+  require 0 <= at, count is 2 | 4 | 8, at + count <= bytes.size, 0 <= number < 1 << (8 * count)
+
+  spec is_there = bytes[at..at + count] == big_endian_bytes(number, count)
+  claim if count == 2 { is_there == (bytes.load_be16(at) == number) }
+  claim if count == 4 { is_there == (bytes.load_be32(at) == number) }
+  claim if count == 8 { is_there == (bytes.load_be64(at) == number) }
+
+  big_endian_order(bytes[at..at + count], big_endian_bytes(number, count))
+  if count == 2 { loads_16(bytes, at) }
+  if count == 4 { loads_32(bytes, at) }
+  if count == 8 { loads_64(bytes, at) }
+}
+
+proof fn fields_read_back(bytes: [u8], kind: u8, version: Version, seed: u32, payload: [u8]) {
+  require payload.size <= 65_535
+
+  spec written = fields(kind, version, seed, payload)
+  claim written.size == payload.size + 23
+  claim (written.size <= bytes.size and bytes[..written.size] == written)
+    == reads_as(bytes, kind, version, seed, payload)
+
+  end = 19 + payload.size
+  if end + 4 <= bytes.size {
+    number_reads_back(bytes, 5, 8, u64(version))
+    number_reads_back(bytes, 13, 4, seed)
+    number_reads_back(bytes, 17, 2, payload.size)
+    number_reads_back(bytes, end, 4, crc.crc32_of(0, bytes[..end]))
+    prove bytes[..end]
+      == bytes[..4] + [bytes[4]] + bytes[5..13] + bytes[13..17] + bytes[17..19] + bytes[19..end]
+    prove bytes[..end + 4] == bytes[..end] + bytes[end..end + 4]
+    if bytes[..end + 4] == written {
+      prove bytes[..end] == written[..end]
+      prove bytes[5..13] == big_endian_bytes(u64(version), 8)
+      prove bytes[13..17] == big_endian_bytes(seed, 4)
+      prove bytes[17..19] == big_endian_bytes(payload.size, 2)
+      prove bytes[19..end] == payload
+      prove bytes[end..end + 4] == big_endian_bytes(crc.crc32_of(0, bytes[..end]), 4)
+    }
+  }
+}
+
+spec fn Frame.is_read_from(self, bytes: [u8], size: Int) -> Bool {
+  match self {
+    :announcement(description) => size == description.layout().size + 23
+      and reads_as(bytes, 'A', @version(), bytes.be32(13) else 0, description.layout())
+    :mixture(version, mixture) => size == mixture.payload.size + 23
+      and reads_as(bytes, 'M', version, mixture.seed, mixture.payload)
+  }
+}
+
+proof fn frame_reads_back(sent: Frame, bytes: [u8], size: Int) {
+  claim sent.starts(bytes, size) == sent.is_read_from(bytes, size)
+
+  match sent {
+    :announcement(description) =>
+      fields_read_back(bytes, 'A', sent.version(), bytes.be32(13) else 0, description.layout())
+    :mixture(version, mixture) =>
+      fields_read_back(bytes, 'M', version, mixture.seed, mixture.payload)
+  }
+}
