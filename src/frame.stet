@@ -72,6 +72,27 @@ spec fn Frame.starts(self, bytes: [u8], size: Int) -> Bool {
   0 <= size <= bytes.size and bytes[..size] == @layout(bytes.be32(13) else 0)
 }
 
+spec fn Frame.is_at(self, recording: [u8], at: Int, size: Int) -> Bool {
+  0 <= at <= recording.size and @starts(recording[at..], size)
+}
+
+spec fn Frame.is_in(self, recording: [u8]) -> Bool {
+  any at: Size {
+    any size: Size { @is_at(recording, at, size) }
+  }
+}
+
+// Whether some frame starts before `from`, and goes on at least until `to`.
+spec fn is_inside_a_frame(recording: [u8], from: Int, to: Int) -> Bool {
+  any outer: Frame {
+    any at: Size {
+      any size: Size {
+        outer.is_at(recording, at, size) and at < from and to <= at + size
+      }
+    }
+  }
+}
+
 pub fn Frame.to_bytes(self) -> List<u8> {
   claim result == @layout(0)
 
@@ -135,11 +156,48 @@ pub fn scan(recording: [u8]) -> Reception {
   claim never panics
   claim terminates
 
+  // No frame is made up, and none is missed, whatever is around it.
+  claim every found in result.frames { found.is_in(recording) }
+  claim every sent: Frame {
+    every from: Size {
+      every size: Size {
+        if sent.is_at(recording, from, size) {
+          result.frames.has(sent) or is_inside_a_frame(recording, from, from + size)
+        }
+      }
+    }
+  }
+
+  prove every sent: Frame {
+    every from: Size {
+      every size: Size {
+        if sent.is_at(recording, from, size) {
+          size > 0 and appears_at(recording, sync_marker, from)
+        }
+      }
+    }
+  } by {
+    if from <= recording.size { frame_reads_back(sent, recording[from..], size) }
+  }
+
   var frames = List<Frame>(), at = 0, heard_to = 0, skipped_bytes = 0
 
   // The next frame may start inside this one, even if this one is valid. It may have been cut
   // short, and have a right checksum only because the next begins with the bytes that it lost.
   while recording[at..].find_bytes(sync_marker) is some(distance) {
+    invariant at <= recording.size
+    invariant every found in frames { found.is_in(recording) }
+    invariant heard_to == 0 or is_inside_a_frame(recording, at, heard_to)
+    invariant every sent: Frame {
+      every from: Size {
+        every size: Size {
+          if from < at and sent.is_at(recording, from, size) {
+            frames.has(sent) or is_inside_a_frame(recording, from, from + size)
+          }
+        }
+      }
+    }
+
     at += distance
     if read_frame(recording[at..]) is some((frame, size)) and at + size > heard_to {
       frames.push(frame)

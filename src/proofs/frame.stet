@@ -74,3 +74,14 @@ proof fn frame_reads_back(sent: Frame, bytes: [u8], size: Int) {
       fields_read_back(bytes, 'M', version, mixture.seed, mixture.payload)
   }
 }
+
+// What `to_bytes` writes counts as that frame, wherever it's put in a recording.
+pub proof fn written_frame_is_there(sent: Frame, recording: [u8], at: Size) {
+  require appears_at(recording, sent.layout(0), at)
+
+  claim sent.is_at(recording, at, sent.layout(0).size)
+
+  if sent is :announcement(description) {
+    fields_read_back(recording[at..], 'A', sent.version(), 0, description.layout())
+  }
+}
