@@ -88,6 +88,15 @@ fn encode(file: Path, options: EncodeOptions) -> u8 {
 }
 
 fn read_recordings(recordings: [cli.FileOrDash]) -> Map<Version, List<Frame>> {
+  // Every frame that's found is listed under its own version.
+  claim if succeeds {
+    every scan returned reception {
+      every found in reception.frames {
+        result.get(found.version()) is some(listed) and listed.has(found)
+      }
+    }
+  }
+
   var heard = Map<Version, List<Frame>>()
   for recording in recordings {
     reception = scan(io.reader_or_stdin(recording.path()).read_all())
