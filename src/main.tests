@@ -202,6 +202,7 @@ test "damaged progress is reported and kept" (position: u16, is_cut: Bool) with 
     expect outcome.exit_code == 2
     expect outcome.stderr.ends_with(damage_message)
     expect outcome.stdout.lines() is [line] and line.contains("solved, in")
+    expect run_command("collect --into d").stderr == damage_message
     expect read_file_bytes(progress_path) == saved
   })
 }
@@ -214,6 +215,42 @@ test "another version's progress isn't taken for this one's" with scenarios {
     saved = read_file_bytes("d/{frames_in("other")[0].version().hex()}.progress")
     write_file(progress_path, saved else panic("the progress was saved"))
     expect run_command("collect --into d pass").stderr.ends_with(damage_message)
+  })
+}
+
+test "a user's own files in the folder are passed over, and left alone" with scenarios {
+  own = ["d/log.txt", "d/a.progress", "d/{log_version}00.progress", "d/{log_version}/notes"]
+  with_tool(() => {
+    for path in own { write_file(path, "mine") }
+    record("pass", 0, 14)
+    expect run_command("collect --into d pass").stdout == solved_line
+    expect run_command("collect --into d") == CommandResult { stdout: solved_line }
+    expect own.all(path => read_file(path) == "mine")
+  })
+}
+
+// The first release saved these, after hearing seeds 0 and 1 of log.txt without an announcement and
+// with one, and after solving it. Don't make them again with a later one.
+const early_progress: [u8] = embed "golden/unannounced.progress"
+const partial_progress: [u8] = embed "golden/solving.progress"
+const solved_progress: [u8] = embed "golden/solved.progress"
+
+test "progress that the first release saved still counts" with scenarios {
+  with_tool(() => {
+    record("announcement", 0, 0)
+    record("rest", 2, 12)
+    write_file(progress_path, each(early_progress, partial_progress))
+    expect run_command("collect --into d announcement").stdout == progress_line(2)
+    expect run_command("collect --into d rest").stdout == solved_line
+    expect read_file(solved_path) == log_text
+  })
+}
+
+test "a file that the first release solved is still written out" with scenarios {
+  with_tool(() => {
+    write_file(progress_path, solved_progress)
+    expect run_command("collect --into d") == CommandResult { stdout: solved_line }
+    expect read_file(solved_path) == log_text
   })
 }
 
@@ -240,6 +277,33 @@ test "two runs at once act as if one ran after the other" with scenarios {
   second = each("short2", "long", "")
   with_collection_begun(() => {
     check_concurrent("collect --into d {first}", "collect --into d {second}", reads: [
+      "collect --into d",
+    ])
+  })
+}
+
+test "whatever fails, frames that wait for their announcement aren't lost" with scenarios {
+  command = each("collect --into d announcement", "collect --into d long")
+  with_tool(() => {
+    record("announcement", 0, 0)
+    record("long", 2, 12)
+    write_file(progress_path, early_progress)
+    check_all_or_nothing(command, reads: ["collect --into d"])
+  })
+}
+
+test "whatever fails, a version's first pass is kept whole or not at all" with scenarios {
+  with_collection_begun(() => {
+    _ = run_command("encode log.txt -o other --block-size 9 -n {each(2, 12)}")
+    check_all_or_nothing("collect --into d other", reads: ["collect --into d"])
+  })
+}
+
+test "two runs that start a collection at once both count" with scenarios {
+  with_tool(() => {
+    record("first", 0, 2)
+    record("second", 2, each(1, 12))
+    check_concurrent("collect --into d first", "collect --into d second", reads: [
       "collect --into d",
     ])
   })

@@ -102,3 +102,20 @@ test "each pass ends as a simple model says" (passes: List<List<Sent>>) {
     }
   }
 }
+
+// The proofs say nothing of redundant mixtures once those that are kept contradict each other.
+test "wrong payloads don't make a redundant mixture count" (heard: List<(Seed, u8)>) {
+  var transfer = after_hearing([Edition.first.announcement()]), reachable = Set.of([u64(0)])
+  for (seed, error) in heard {
+    var sent = Edition.first.mixture(seed)
+    if edit sent is :mixture(_, mixture) { mixture.payload[0] ^= error % 4 }
+    transfer.hear([sent])
+    mask = seeds.selection(seed, 4).key()[0]
+    for earlier in reachable.keys() { reachable.add(earlier ^ mask) }
+
+    match transfer.stage {
+      :solving(attempt) => expect 1 << attempt.solver.rank() == reachable.size
+      else => expect reachable.size == 16 and transfer.summary() == "solved: orbit 1"
+    }
+  }
+}

@@ -1,0 +1,44 @@
+import ./encoder { Encoder }
+import ./frame { Mixture }
+
+// A selection from 70 blocks takes two words, and loses its second as it's reduced.
+type BlockCount = Int where it is 0 | 1 | 3 | 70
+type Heard = announcement | mixtures(first_seed: u8, count: u8) | wrong(seed: u8, size: PayloadSize)
+type PayloadSize = Int where 1 <= it <= 3
+
+// The proofs are about a Transfer in memory, so this is what carries them from one run to the next.
+test "saving between passes changes nothing" (block_count: BlockCount, passes: List<Heard>) {
+  encoder = Encoder.new("log", List.filled_by(2 * block_count, at => u8(at)), 2)
+  version = encoder.description.version()
+  var in_memory = Transfer.new(version), saved = encode(in_memory)
+  for pass in passes {
+    frames: List<Frame> = match pass {
+      :announcement => [:announcement(encoder.description)]
+      :mixtures(first_seed, count) => List.filled_by(count % 40, at => {
+        Frame.mixture(version, encoder.mixture(u32(first_seed + at)))
+      })
+      :wrong(seed, size) => [:mixture(version, Mixture { seed, payload: List.filled(size, seed) })]
+    }
+
+    var loaded = decode(saved, version) else panic("the progress reads back")
+    loaded.hear(frames)
+    saved = encode(loaded)
+    in_memory.hear(frames)
+    expect decode(saved, version) == in_memory
+  }
+}
+
+const sample: [u8] = embed "golden/solving.progress"
+
+test "no flipped bit or lost ending passes for progress" {
+  version = Version(0xc210_e894_4674_e174)
+  expect decode(sample, version) is not none
+  for at in 0..sample.size {
+    expect decode(sample[..at], version) is none
+    for bit in 0..8 {
+      var damaged = copy sample
+      damaged[at] ^= u8(1) << bit
+      expect decode(damaged, version) is none
+    }
+  }
+}
