@@ -98,7 +98,6 @@ pub fn Description.split(self, contents: [u8]) -> List<Block> {
 
   var blocks = List<Block>()
   for index in 0..contents.size.ceil_div(@block_size) {
-    invariant blocks.size == index and every block in blocks { block.size == @block_size }
     invariant end_to_end(blocks).size == index * @block_size
     invariant contents.first_items(index * @block_size).is_prefix_of(end_to_end(blocks))
 

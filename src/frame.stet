@@ -176,8 +176,6 @@ pub fn scan(recording: [u8]) -> Reception {
         }
       }
     }
-  } by {
-    if from <= recording.size { frame_reads_back(sent, recording[from..], size) }
   }
 
   var frames = List<Frame>(), at = 0, heard_to = 0, skipped_bytes = 0
@@ -185,8 +183,6 @@ pub fn scan(recording: [u8]) -> Reception {
   // The next frame may start inside this one, even if this one is valid. It may have been cut
   // short, and have a right checksum only because the next begins with the bytes that it lost.
   while recording[at..].find_bytes(sync_marker) is some(distance) {
-    invariant at <= recording.size
-    invariant every found in frames { found.is_in(recording) }
     invariant heard_to == 0 or is_inside_a_frame(recording, at, heard_to)
     invariant every sent: Frame {
       every from: Size {

@@ -204,7 +204,6 @@ pub fn Transfer.hear(edit self, frames: [Frame]) {
   claim if old @stage is :solved(_) { identical(self, old self) }
 
   for at, heard in frames {
-    invariant @version == old @version
     invariant if (old @stage).is_in_step() { @stage.is_in_step() }
     invariant (@stage is :unannounced(_))
       == (old @stage is :unannounced(_) and not is_announced_in(frames[..at], @version))

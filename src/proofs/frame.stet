@@ -22,8 +22,6 @@ proof fn number_reads_back(bytes: [u8], at: Int, count: Int, number: Int) {
   claim if count == 8 { is_there == (bytes.load_be64(at) == number) }
 
   big_endian_order(bytes[at..at + count], big_endian_bytes(number, count))
-  if count == 2 { loads_16(bytes, at) }
-  if count == 4 { loads_32(bytes, at) }
   if count == 8 { loads_64(bytes, at) }
 }
 
@@ -41,17 +39,6 @@ proof fn fields_read_back(bytes: [u8], kind: u8, version: Version, seed: u32, pa
     number_reads_back(bytes, 13, 4, seed)
     number_reads_back(bytes, 17, 2, payload.size)
     number_reads_back(bytes, end, 4, crc.crc32_of(0, bytes[..end]))
-    prove bytes[..end]
-      == bytes[..4] + [bytes[4]] + bytes[5..13] + bytes[13..17] + bytes[17..19] + bytes[19..end]
-    prove bytes[..end + 4] == bytes[..end] + bytes[end..end + 4]
-    if bytes[..end + 4] == written {
-      prove bytes[..end] == written[..end]
-      prove bytes[5..13] == big_endian_bytes(u64(version), 8)
-      prove bytes[13..17] == big_endian_bytes(seed, 4)
-      prove bytes[17..19] == big_endian_bytes(payload.size, 2)
-      prove bytes[19..end] == payload
-      prove bytes[end..end + 4] == big_endian_bytes(crc.crc32_of(0, bytes[..end]), 4)
-    }
   }
 }
 

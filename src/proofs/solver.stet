@@ -245,5 +245,6 @@ pub proof fn fewer_files_need_more_rank(loose: Solver, strict: Solver) {
     fewer_files_keep_pivot(loose, strict, pivot)
   }
 
+  // So the strict solver has at least as many pivots.
   pigeonhole(loose.rows.keys(), pivot => pivot, strict.rows.keys())
 }
