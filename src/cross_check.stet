@@ -17,6 +17,15 @@ pub fn confirmed(mixtures: [Mixture], block_count: Size, block_size: Size) -> Li
   var sums = Solver.new(bit_count, tag_size)
   var independent = List<Size>(), confirmed_indexes = BitSet.new()
   for index, mixture in mixtures {
+    invariant sums.block_count == bit_count and sums.block_size == tag_size
+    invariant independent.size == sums.rank() and independent.size <= index
+    invariant every earlier in independent { earlier < index }
+    invariant every n: Int {
+      if confirmed_indexes.has(n) { n < index }
+    }
+
+    // The rank is at most `bit_count`, so the tag has room.
+    proof solver.full_rank_allows_one_file(sums)
     var tag = List.filled(tag_size, u8(0))
     tag[independent.size / 8] = u8(1) << (independent.size % 8)
     match sums.add(Equation { selection: bits_of(mixture, block_count), payload: tag }) {
@@ -24,6 +33,10 @@ pub fn confirmed(mixtures: [Mixture], block_count: Size, block_size: Size) -> Li
       :redundant(leftover) => {
         confirmed_indexes.add(index)
         for bit, earlier in independent {
+          invariant every n: Int {
+            if confirmed_indexes.has(n) { n <= index }
+          }
+
           if has_bit(leftover, bit) { confirmed_indexes.add(earlier) }
         }
       }

@@ -73,6 +73,7 @@ pub fn Solver.add(edit self, take equation: Equation) -> ignorable Outcome {
   // An equation that follows from the earlier ones is never counted.
   claim if (old self).implies(old equation) { result is :redundant(_) }
   claim if result is :redundant(_) { identical(self, old self) }
+  claim if result is :redundant(leftover) { leftover.size == @block_size }
 
   // One that's counted rules out exactly the files that it's false of.
   claim if result is :independent {

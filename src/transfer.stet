@@ -156,6 +156,10 @@ pub fn Transfer.new(version: Version) -> Transfer {
 pub fn Transfer.hear(edit self, frames: [Frame]) {
   claim @version == old @version
 
+  // No frames can crash this or keep it going forever, even if they're forged.
+  claim never panics
+  claim terminates
+
   // No mixture that's of use is dropped, whether it comes before or after the announcement.
   claim every mixture: Mixture {
     if @stage.can_use(mixture)
