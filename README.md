@@ -58,23 +58,55 @@ lowest bit and the first output. If that selects none, block `seed % blocks` is 
 
 ## What's proved, and what isn't
 
-Proved, for every input:
-- The solver, which takes each frame as an equation, counts none that follows from the earlier ones.
-  It drops only those that can't tell the remaining files apart.
-- It gives an answer as soon as the equations allow just one file, and the answer is that file.
-- The step that takes in a version's frames keeps no mixture that's marked with another version. It
-  keeps every mixture of the right size until the file is solved, even before the announcement. A
-  solved file then stays as it is.
-- No recording can crash or hang the search for frames, if there's memory for it.
+The proofs hold for every input, if there's memory for it. `stet prove --list-claims` lists them.
 
-Checked on every run: a file counts as solved only if it has the announced size and SHA-256.
+### Proved
 
-Only tested:
-- Writing and finding frames, and which blocks a seed selects. These are compared with a second
-  implementation of the format above, and so is the progress that's printed after each lossy pass.
-- Handing the kept mixtures to the solver, and joining its blocks into the file.
-- Finding a frame that's wrong although its checksum is right.
-- Saving progress and writing out the file, including through kills, power cuts, disk failures and
-  two runs at once.
-- Refusing an announced name that would leave the folder. The runtime also denies any write outside
-  `--into` and `--out`.
+Sending:
+- Every frame that `encode` makes is true of the file that it read. Joining the blocks that a file was
+  cut into gives that file back.
+- A frame is written in the layout above, and reads back as the same frame.
+
+Finding frames:
+- Every valid frame in a recording is found, whatever is around it, unless it's wholly inside
+  another. Nothing is found that isn't there. Each is listed under its own version.
+
+Taking in a version's frames:
+- No mixture that's marked with another version is kept. Every one of the right size is kept until the
+  file is solved, even before the announcement. A solved file then stays as it is.
+- If none of the version's frames is wrong, the file is solved as soon as it's been announced and no
+  other blocks would give the same mixtures. It's then exactly the file that was sent.
+- Duplicates leave the count as it was. So do mixtures that follow from the kept ones, as long as those
+  don't contradict each other. On that condition, the count depends only on what the mixtures say
+  about the file, and not on their order, their repeats or how they're split into passes.
+- The count never goes back, and rises by no more than the number of frames.
+- No recording can crash or hang this step or the search for frames. That sets no limit on their time.
+
+Writing:
+- `collect` asks to make only its folder, and `VERSION.progress`, `VERSION/` and `VERSION/NAME` in it.
+  It replaces only progress, and removes nothing. A name is never empty, `.` or `..`, and has no slash.
+
+### Checked on every run
+
+- A file counts as solved only if it has the announced size and SHA-256, even if frames are wrong.
+  It's proved that no other is written out.
+- Saved progress has to match its checksum and its version.
+- The runtime denies any write outside `--into` and `--out`, even through a link. The proof above is
+  only about how paths are spelled.
+
+### Only tested
+
+- Saving progress and reading it back. The proofs follow a version's progress in memory, so they
+  carry over to the next run only if it reads back unchanged. That's tested on generated passes, on
+  files from the first release, and through kills, power cuts, disk failures and two runs at once.
+- That `collect` hands each version its list of frames, writes out a solved file and prints the count
+  that it has. That `encode` writes the frames that its options ask for.
+- Which blocks a seed selects, the zeros in the last block, and how a version is worked out. These,
+  the frames and the progress after each lossy pass are compared with a second implementation of the
+  format.
+- Finding a frame that's wrong although its checksum is right, and not counting redundant frames
+  while such a one is kept.
+- The number of bytes skipped, and refusing a name that could upset a terminal.
+
+Nothing rules out two files whose 8-byte versions are the same. Their frames would be taken for one
+version's, and could hold it up as wrong frames do.
