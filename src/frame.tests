@@ -61,3 +61,31 @@ test "a good checksum isn't enough to make a frame valid" {
 
   expect scan(bytes) == Reception { frames: [], skipped_bytes: bytes.size }
 }
+
+// Valid mixtures that start 24 bytes apart, each of which runs on through the next `reach` of them.
+// A header takes 19 of those bytes, and an earlier frame's checksum fits in the last 4.
+fn overlapping(count: Size, reach: Size) -> List<u8> {
+  size = 24 * (reach + 1)
+  var recording = List.filled(24 * (count + reach), u8(0))
+  for index in 0..count {
+    blank = framed(mixture_kind, Version(1), u32(index), List.filled(size - 23, u8(0)))
+    recording[24 * index..][..header_size].copy_from(blank[..header_size])
+  }
+
+  for index in 0..count {
+    end = 24 * index + size - checksum_size
+    sum = crc.crc32(0, recording[24 * index..end])
+    recording[end..][..checksum_size].copy_from(sum.be_bytes())
+  }
+
+  recording
+}
+
+test "frames that are piled on each other can't make a short recording huge" {
+  recording = overlapping(200, each(2, 100, 2730))
+  expect 0 < scan(recording).frames.sum(found => found.to_bytes().size) <= 2 * recording.size
+}
+
+test "frames that each overlap just the next are all heard" {
+  expect scan(overlapping(200, 1)).frames.size == 200
+}
