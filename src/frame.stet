@@ -65,6 +65,13 @@ spec fn fields(kind: u8, version: Version, seed: u32, payload: [u8]) -> [u8] {
   checked + big_endian_bytes(crc.crc32_of(0, checked), 4)
 }
 
+spec fn Frame.size(self) -> Int {
+  match self {
+    :announcement(description) => 23 + description.layout().size
+    :mixture(_, mixture) => 23 + mixture.payload.size
+  }
+}
+
 // Whether the bytes start with this frame, undamaged, and it has this size.
 spec fn Frame.starts(self, bytes: [u8], size: Int) -> Bool {
   opaque
@@ -155,6 +162,9 @@ pub fn scan(recording: [u8]) -> Reception {
   // No recording can crash the scan, or keep it going forever.
   claim never panics
   claim terminates
+
+  // No recording can fill memory or the disk with much more than its own size.
+  claim result.frames.sum(found => found.size()) <= 2 * recording.size
 
   // No frame is made up, and none is missed, whatever is around it.
   claim every found in result.frames { found.is_in(recording) }
