@@ -20,7 +20,7 @@
 - No count is shown for a version until it's announced, since nobody can yet tell which of its frames are redundant.
 - A mixture that isn't the announced block size is ignored. So is an announcement that doesn't hash to its version, or whose name is `.` or `..` or has a slash, a backslash or a control character.
 - An announcement's seed is written as 0, and ignored when it's read.
-- A frame that's split between two recordings is lost. One that lies wholly inside another valid frame is taken for that frame's data, but frames that only overlap are both heard.
+- A frame that's split between two recordings is lost. One that lies wholly inside another valid frame is taken for that frame's data, and one that starts inside two others is skipped. Two frames that only overlap are both heard.
 - If any recording can't be read, the run saves nothing. One with no valid frames isn't an error, and exits with 1.
 - Each version is saved by itself. A run that's interrupted can be run again, and trouble with one version doesn't hold up the others.
 - Damaged progress is reported with exit code 2, and is never overwritten.

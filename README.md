@@ -69,7 +69,9 @@ Sending:
 
 Finding frames:
 - Every valid frame in a recording is found, whatever is around it, unless it's wholly inside
-  another. Nothing is found that isn't there. Each is listed under its own version.
+  another or starts inside two others. Nothing is found that isn't there. Each is listed under its
+  own version.
+- The frames that are found add up to at most twice the size of the recording.
 
 Taking in a version's frames:
 - No mixture that's marked with another version is kept. Every one of the right size is kept until the

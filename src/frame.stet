@@ -100,6 +100,19 @@ spec fn is_inside_a_frame(recording: [u8], from: Int, to: Int) -> Bool {
   }
 }
 
+// Whether two frames that start before this byte both hold it.
+spec fn is_in_two_frames(recording: [u8], byte: Int) -> Bool {
+  any second: Frame {
+    any at: Size {
+      any size: Size {
+        second.is_at(recording, at, size)
+          and at < byte < at + size
+          and is_inside_a_frame(recording, at, byte + 1)
+      }
+    }
+  }
+}
+
 pub fn Frame.to_bytes(self) -> List<u8> {
   claim result == @layout(0)
 
@@ -124,7 +137,7 @@ fn framed(kind: u8, version: Version, seed: u32, payload: [u8]) -> List<u8> {
 
 // Returns the valid frame that the bytes start with, if any, and its size.
 fn read_frame(bytes: [u8]) -> (Frame, Size)? {
-  claim if result is some((frame, size)) { frame.starts(bytes, size) }
+  claim if result is some((frame, size)) { frame.starts(bytes, size) and size == frame.size() }
   claim every sent: Frame {
     every size: Size {
       if sent.starts(bytes, size) { result == (sent, size) }
@@ -157,7 +170,8 @@ fn read_frame(bytes: [u8]) -> (Frame, Size)? {
   (:mixture(version, mixture), end + checksum_size)
 }
 
-// Finds every valid frame, wherever it starts, unless it's wholly inside another.
+// Finds every valid frame, wherever it starts, unless it's wholly inside another or starts inside
+// two others.
 pub fn scan(recording: [u8]) -> Reception {
   // No recording can crash the scan, or keep it going forever.
   claim never panics
@@ -172,7 +186,9 @@ pub fn scan(recording: [u8]) -> Reception {
     every from: Size {
       every size: Size {
         if sent.is_at(recording, from, size) {
-          result.frames.has(sent) or is_inside_a_frame(recording, from, from + size)
+          result.frames.has(sent)
+            or is_inside_a_frame(recording, from, from + size)
+            or is_in_two_frames(recording, from)
         }
       }
     }
@@ -189,25 +205,34 @@ pub fn scan(recording: [u8]) -> Reception {
   }
 
   var frames = List<Frame>(), at = 0, heard_to = 0, skipped_bytes = 0
+  var earlier_end = 0  // This is where the last frame but one ended.
 
   // The next frame may start inside this one, even if this one is valid. It may have been cut
   // short, and have a right checksum only because the next begins with the bytes that it lost.
+  // Only forged frames are piled any deeper.
   while recording[at..].find_bytes(sync_marker) is some(distance) {
     invariant heard_to == 0 or is_inside_a_frame(recording, at, heard_to)
+    invariant every byte in at..earlier_end { is_in_two_frames(recording, byte) }
+    invariant frames.sum(found => found.size()) <= earlier_end + heard_to
     invariant every sent: Frame {
       every from: Size {
         every size: Size {
           if from < at and sent.is_at(recording, from, size) {
-            frames.has(sent) or is_inside_a_frame(recording, from, from + size)
+            frames.has(sent)
+              or is_inside_a_frame(recording, from, from + size)
+              or is_in_two_frames(recording, from)
           }
         }
       }
     }
 
     at += distance
-    if read_frame(recording[at..]) is some((frame, size)) and at + size > heard_to {
+    if at >= earlier_end
+        and read_frame(recording[at..]) is some((frame, size))
+        and at + size > heard_to {
       frames.push(frame)
       skipped_bytes += max(at - heard_to, 0)
+      earlier_end = heard_to
       heard_to = at + size
     }
 
