@@ -164,6 +164,28 @@ test "a wrong frame with a right checksum holds the file up until more are heard
   })
 }
 
+test "two frames with the same wrong bit don't spoil the file for good" with scenarios {
+  with_tool(() => {
+    record("faulty", 0, 14)
+    var frames = frames_in("faulty")
+    for at in [1, 2] {
+      if edit frames[at] is :mixture(_, mixture) { mixture.payload[3] ^= 4 }
+    }
+
+    faulty = frames[..7].flat_map(sent => sent.to_bytes())
+    expect run_command("collect --into d -", input: faulty).exit_code == 1
+
+    // None of these passes is enough by itself.
+    for pass in 0..4 {
+      record("pass", 100 + 3 * pass, 3)
+      _ = run_command("collect --into d pass")
+    }
+
+    expect run_command("collect --into d") == CommandResult { stdout: solved_line }
+    expect read_file(solved_path) == log_text
+  })
+}
+
 test "a solved file that's been edited is left alone, and a removed one comes back" with scenarios {
   with_tool(() => {
     record("pass", 0, 14)
