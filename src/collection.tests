@@ -1,5 +1,6 @@
 import ./encoder { Encoder }
 import ./frame { Mixture }
+import ./seeds
 
 // A selection from 70 blocks takes two words, and loses its second as it's reduced.
 type BlockCount = Int where it is 0 | 1 | 3 | 70
@@ -26,6 +27,42 @@ test "saving between passes changes nothing" (block_count: BlockCount, passes: L
     in_memory.hear(frames)
     expect decode(saved, version) == in_memory
   }
+}
+
+// Few errors, so that they often cancel. A mixture with an error of 0 is right.
+type Error = u8 where it < 4
+
+// The model lists every selection that the later mixtures can be combined into. Each frame is a
+// pass of its own, since the order that they were heard in has to last from one run to the next.
+test "enough right mixtures solve a file, whatever came before them" (
+  earlier: List<(u8, Error)>,
+  announced_after: u8,
+) {
+  encoder = Encoder.new("log", "orbit 1", 2)
+  version = encoder.description.version()
+  var frames = List<Frame>()
+  for (seed, error) in earlier {
+    var mixture = encoder.mixture(seed)
+    mixture.payload[0] ^= error
+    frames.push(:mixture(version, mixture))
+  }
+
+  var reachable = Set.of([u64(0)]), new_seed: u32 = 256 + announced_after
+  while reachable.size < 16 {
+    frames.push(:mixture(version, encoder.mixture(new_seed)))
+    mask = seeds.selection(new_seed, 4).key()[0]
+    for sum in reachable.keys() { reachable.add(sum ^ mask) }
+    new_seed += 1
+  }
+
+  frames.insert(announced_after % (frames.size + 1), :announcement(encoder.description))
+  var progress = Transfer.new(version)
+  for heard in frames {
+    progress.hear([heard])
+    progress = decode(encode(progress), version) else panic("the progress reads back")
+  }
+
+  expect progress.stage is :solved(file) and file.contents == "orbit 1".bytes
 }
 
 const sample: [u8] = embed "golden/solving.progress"

@@ -115,6 +115,22 @@ spec fn Attempt.could_be_other_than(self, blocks: [Block]) -> Bool {
   any other: List<Block> { @fits(other) and other != blocks }
 }
 
+// Whether these blocks, and no others, would have given all of the mixtures.
+spec fn settle(mixtures: [Mixture], announced: Description, blocks: [Block]) -> Bool {
+  every file: List<Block> {
+    (file == blocks)
+      == (announced.has_shape(file)
+        and every mixture in mixtures { mixture.is_true_of(announced, file) })
+  }
+}
+
+// Whether the mixtures are right from some point on, and those are enough by themselves.
+spec fn Attempt.ends_with_enough(self, sent: Original) -> Bool {
+  @description == sent.description and any from in 0..=@mixtures.size {
+    settle(@mixtures.keys()[from..], @description, sent.blocks)
+  }
+}
+
 // Whether the mixture could raise the count. A duplicate can't, and nor can one of the wrong size
 // or one that follows from those that are kept. If they contradict each other, nothing follows.
 spec fn Attempt.is_news(self, mixture: Mixture) -> Bool {
@@ -189,6 +205,14 @@ pub fn Transfer.hear(edit self, frames: [Frame]) {
         and if @stage is :solving(attempt) {
           attempt.solver.needed() > 0 and attempt.could_be_other_than(sent.blocks)
         }
+    }
+  }
+
+  // No wrong frames can spoil a file for good. Once the count is full, they hold it up only until
+  // the right ones that came after them are enough by themselves.
+  claim every sent: Original {
+    if @stage is :solving(attempt) and attempt.solver.needed() <= 0 {
+      not attempt.ends_with_enough(sent)
     }
   }
 
