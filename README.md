@@ -78,6 +78,8 @@ Taking in a version's frames:
   file is solved, even before the announcement. A solved file then stays as it is.
 - If none of the version's frames is wrong, the file is solved as soon as it's been announced and no
   other blocks would give the same mixtures. It's then exactly the file that was sent.
+- Wrong frames can't spoil a file for good, whatever their errors. Once the count is full, the file is
+  solved if the mixtures that are kept after the last wrong one are enough by themselves.
 - Duplicates leave the count as it was. So do mixtures that follow from the kept ones, as long as those
   don't contradict each other. On that condition, the count depends only on what the mixtures say
   about the file, and not on their order, their repeats or how they're split into passes.
@@ -106,8 +108,8 @@ Writing:
 - Which blocks a seed selects, the zeros in the last block, and how a version is worked out. These,
   the frames and the progress after each lossy pass are compared with a second implementation of the
   format.
-- Finding a frame that's wrong although its checksum is right, and not counting redundant frames
-  while such a one is kept.
+- Finding a frame that's wrong although its checksum is right, from just a few spare ones. That the
+  count is right while such a one is kept, and that mixtures are kept in the order first heard.
 - The number of bytes skipped, and refusing a name that could upset a terminal.
 
 Nothing rules out two files whose 8-byte versions are the same. Their frames would be taken for one

@@ -144,7 +144,9 @@ test "a wrong frame with a right checksum holds the file up until more are heard
   with_tool(() => {
     record("pass", 0, 14)
     var frames = frames_in("pass")
-    if edit frames[1] is :mixture(_, mixture) { mixture.payload[3] ^= 4 }
+
+    // The file can't be solved without this one until there are spare frames.
+    if edit frames[4] is :mixture(_, mixture) { mixture.payload[3] ^= 4 }
 
     // Hear just enough to solve every block.
     var heard = 0, outcome = CommandResult { stdout: "more needed\n" }

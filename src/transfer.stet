@@ -23,7 +23,7 @@ pub type Stage =
 
 pub type Attempt {
   pub readonly description: Description,
-  mixtures: Set<Mixture>,
+  mixtures: Set<Mixture>,  // in the order that they were first heard
   pub readonly solver: Solver,
 }
   claim @solver.block_size == @description.block_size
@@ -115,20 +115,22 @@ spec fn Attempt.could_be_other_than(self, blocks: [Block]) -> Bool {
   any other: List<Block> { @fits(other) and other != blocks }
 }
 
-// Whether these blocks, and no others, would have given all of the mixtures.
-spec fn settle(mixtures: [Mixture], announced: Description, blocks: [Block]) -> Bool {
-  every file: List<Block> {
-    (file == blocks)
-      == (announced.has_shape(file)
-        and every mixture in mixtures { mixture.is_true_of(announced, file) })
-  }
+spec fn could_give(file: [Block], announced: Description, mixtures: [Mixture]) -> Bool {
+  announced.has_shape(file) and every mixture in mixtures { mixture.is_true_of(announced, file) }
 }
 
-// Whether the mixtures are right from some point on, and those are enough by themselves.
+// Whether the mixtures from `first` on are all right, and no other file would have given them.
+spec fn Attempt.has_enough_from(self, first: Int, sent: Original) -> Bool {
+  @description == sent.description
+    and 0 <= first <= @mixtures.size
+    and could_give(sent.blocks, @description, @mixtures.keys()[first..])
+    and every other: List<Block> {
+      if could_give(other, @description, @mixtures.keys()[first..]) { other == sent.blocks }
+    }
+}
+
 spec fn Attempt.ends_with_enough(self, sent: Original) -> Bool {
-  @description == sent.description and any from in 0..=@mixtures.size {
-    settle(@mixtures.keys()[from..], @description, sent.blocks)
-  }
+  any first: Int { @has_enough_from(first, sent) }
 }
 
 // Whether the mixture could raise the count. A duplicate can't, and nor can one of the wrong size
@@ -330,13 +332,60 @@ fn Attempt.solve(self) -> SolvedFile? {
     }
   }
 
+  claim every sent: Original {
+    if @solver.needed() <= 0 and @ends_with_enough(sent) { result is not none }
+  }
+
   proof solver.missing_rank_allows_two_files(@solver)
   if @solver.needed() > 0 { return none }
   if @verified_solution() is some(file) { return file }
 
-  // The blocks don't match the announced digest, so a mixture is wrong.
+  // The blocks don't match the announced digest, so a mixture is wrong. Spare mixtures soon show
+  // which, but not if several errors cancel. Starting from the latest gets past those in the end.
+  if @latest_solution() is some(file) { return file }
   trusted = cross_check.confirmed(@mixtures.keys(), @solver.block_count, @solver.block_size)
   Attempt.new(@description, trusted).verified_solution()
+}
+
+// Solves the file from as few of the latest mixtures as it takes.
+fn Attempt.latest_solution(self) -> SolvedFile? {
+  claim if result is some(file) { file.description == @description }
+  claim every sent: Original {
+    if @ends_with_enough(sent) { result is not none }
+  }
+
+  kept = @mixtures.keys()
+  var latest = Attempt.new(@description, []), from = kept.size
+  while from > 0 and latest.solver.needed() > 0 {
+    invariant latest.description == @description and latest.is_in_step()
+    invariant every mixture: Mixture { latest.mixtures.has(mixture) == kept[from..].has(mixture) }
+    invariant every sent: Original {
+      every first: Int {
+        if @has_enough_from(first, sent) { first <= from }
+      }
+    }
+
+    prove every sent: Original { not @has_enough_from(from, sent) } by {
+      latest_mixtures_settle_the_file(self, latest, from, from, sent)
+    }
+
+    from -= 1
+    latest.add(kept[from])
+  }
+
+  prove every sent: Original {
+    every first: Int {
+      if @has_enough_from(first, sent) {
+        @description == sent.description
+          and latest.solver.needed() <= 0
+          and latest.solver.allows(sent.blocks)
+      }
+    }
+  } by {
+    latest_mixtures_settle_the_file(self, latest, from, first, sent)
+  }
+
+  latest.verified_solution()
 }
 
 fn Attempt.verified_solution(self) -> SolvedFile? {
