@@ -49,6 +49,13 @@ for link in "$version ../outside" "$version.progress ../outside/new" \
   expect_text outside/mine mine
 done
 
+# Output that can't be written is an error like any other, and doesn't cost the pass.
+expect_exit 2 sh -c '"$PROGRAM" collect --into unreported stream > /dev/full'
+expect_text err 'the disk is full'
+cmp log.txt unreported/*/log.txt
+expect_exit 2 sh -c '"$PROGRAM" collect --into unreported log.txt > /dev/full'
+expect_exit 2 sh -c '"$PROGRAM" encode log.txt -o - > /dev/full'
+
 expect_exit 2 "$PROGRAM" encode missing -o stream
 expect_text err 'no such file or folder'
 
