@@ -162,7 +162,7 @@ fn collect(recordings: [cli.FileOrDash], folder: Path) -> u8 {
   heard = read_recordings(recordings)
   versions = if recordings.is_empty() { collection.versions(folder) } else { heard.keys() }
   if versions.is_empty() {
-    Console.print("no valid frames were found")
+    io.with_stdout(add => add("no valid frames were found\n"))
     return exit_unsolved
   }
 
@@ -186,7 +186,7 @@ fn collect(recordings: [cli.FileOrDash], folder: Path) -> u8 {
   }
 
   // Printing comes last, since a closed pipe ends the program.
-  for line in lines { Console.print(line) }
+  io.with_stdout(add => for line in lines { add("{line}\n") })
   exit_code
 }
 
