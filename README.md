@@ -65,6 +65,7 @@ The proofs hold for every input, if there's memory for it. `stet prove --list-cl
 Sending:
 - Every frame that `encode` makes is true of the file that it read. Joining the blocks that a file was
   cut into gives that file back.
+- A file is cut into as few blocks as will hold it, and that's refused only if it takes over 65,535.
 - A frame is written in the layout above, and reads back as the same frame.
 
 Finding frames:

@@ -16,7 +16,15 @@ pub type Encoder { pub readonly description: Description, pub readonly blocks: L
   claim @description.has_shape(@blocks)
 
 pub fn Encoder.new(name: Name, contents: [u8], block_size: BlockSize) -> Encoder {
+  claim fails == (contents.size > block_size * 65_535)
+  claim if succeeds {
+    result.description.name == name and result.description.block_size == block_size
+  }
+
   claim if succeeds { result.description.is_cut_into(contents, result.blocks) }
+
+  // Nobody has to wait for a block that has none of the file in it.
+  claim if succeeds { result.blocks.size * block_size < contents.size + block_size }
 
   description = Description.of_file(name, contents, block_size)
   Encoder { description, blocks: description.split(contents) }
