@@ -85,7 +85,8 @@ Taking in a version's frames:
   don't contradict each other. On that condition, the count depends only on what the mixtures say
   about the file, and not on their order, their repeats or how they're split into passes.
 - The count never goes back, and rises by no more than the number of frames.
-- No recording can crash or hang this step or the search for frames. That sets no limit on their time.
+- No recording can crash or hang this step or the search for frames. That sets no limit on their time,
+  or on the memory that this step takes.
 
 Writing:
 - `collect` asks to make only its folder, and `VERSION.progress`, `VERSION/` and `VERSION/NAME` in it.
@@ -104,8 +105,8 @@ Writing:
 - Saving progress and reading it back. The proofs follow a version's progress in memory, so they
   carry over to the next run only if it reads back unchanged. That's tested on generated passes, on
   files from the first release, and through kills, power cuts, disk failures and two runs at once.
-- That `collect` hands each version its list of frames, writes out a solved file and prints the count
-  that it has. That `encode` writes the frames that its options ask for.
+- That `collect` scans every recording, hands each version its list of frames, writes out a solved
+  file and prints the count that it has. That `encode` writes the frames that its options ask for.
 - Which blocks a seed selects, the zeros in the last block, and how a version is worked out. These,
   the frames and the progress after each lossy pass are compared with a second implementation of the
   format.
@@ -113,5 +114,6 @@ Writing:
   count is right while such a one is kept, and that mixtures are kept in the order first heard.
 - The number of bytes skipped, and refusing a name that could upset a terminal.
 
-Nothing rules out two files whose 8-byte versions are the same. Their frames would be taken for one
-version's, and could hold it up as wrong frames do.
+Nothing rules out two files whose 8-byte versions are the same, and a sender can make such a pair on
+purpose. Their frames are taken for one version's. Only the first to be announced can be solved, and
+a recording of the other then reports that one as solved.

@@ -177,7 +177,7 @@ pub fn scan(recording: [u8]) -> Reception {
   claim never panics
   claim terminates
 
-  // No recording can fill memory or the disk with much more than its own size.
+  // However frames overlap, what's found isn't much larger than the recording.
   claim result.frames.sum(found => found.size()) <= 2 * recording.size
 
   // No frame is made up, and none is missed, whatever is around it.
