@@ -1,9 +1,31 @@
 # Notes
 
 ## Open questions about the spec
-- **Is there a frame format to match?** SPEC.md gives none, so this program has its own, which README.md lays out. It has room for 65,535 blocks of 65,535 bytes in a file, and for 2^32 seeds.
-- **Are 8 bytes enough to tell versions apart?** Two files won't share a version by chance, and nobody can match a file that someone else chose. But a sender who chooses both can find a pair in minutes: files that hold `6b1941be9b5aa96d` and `7a55ae1bdf527e34` are one version when they're sent with `--name log.txt --block-size 8`. Once one is solved, the other is reported as solved too, with the first one's contents, which breaks rules 1 and 5. We trust the sender not to do that. The alternative is a version of 16 bytes or more, which changes every frame and the saved progress.
-- **Does a receiver get frames already cut apart?** We assume not. A recording is the demodulated bytes, in which frames may be damaged, cut short or surrounded by noise.
-- **Can someone forge frames?** SPEC.md has no keys, so nothing is signed. Anyone can announce a file of their own, and it's collected as one more version. Forged mixtures can also hold up a real file, though they can't change it.
-- **Should `collect` refuse a file that has very many blocks?** It takes any that the format allows. So a forged file of 65,535 tiny blocks costs as much as a real one, and holds up the rest of its run: a 384 KB recording of one takes 45 seconds and leaves 111 MB of progress. A limit would stop that, but would refuse real files of that many blocks too.
-- **Is a frame valid if its checksum is right but its mixture is wrong?** We treat it as a fault to get past. It counts as progress until the file fails its digest, and then spare frames are used to find it, which takes a dozen or so. If several frames have errors that cancel, as when the same bit is flipped in each, they vouch for each other. It can then take a whole file's worth of new, right frames after the last wrong one, so a fault that keeps coming back can keep a file unsolved. A search for the wrong ones could need fewer frames, but its time grows steeply with their number. Collecting just the good recordings into a new folder also works.
+None.
+
+## Rules that must always hold
+1. A file that I'm given is exactly the file that was sent.
+2. As soon as the valid frames hold enough independent information, I get the file.
+3. A duplicate or redundant frame never increases the progress that I'm shown.
+4. A frame that I hear before its announcement is kept, and counts once the announcement comes.
+5. Frames from different versions of a file are never mixed.
+6. What I've collected is never lost, whether to a crash, a second run at the same time or a damaged recording.
+7. Nothing that I hear can write outside my collection's folder, or replace a file of mine.
+
+## Other rules
+- The frame format in README.md stays as it is, with its 8-byte version.
+- A recording is raw bytes, in which frames may be damaged, cut short or surrounded by noise.
+- Nothing is signed. Anyone can announce a file of their own, and it's collected as one more version. Forged mixtures can hold up a real file, though they can't change it.
+- `collect` takes as many blocks as the format allows, whatever that costs. A file of 65,535 tiny blocks holds up the rest of its run, even if it's forged.
+- A wrong mixture with a right checksum is a fault to get past. It counts as progress until the file fails its digest, and the file is then solved from other mixtures.
+- A change to a file's name, contents or block size makes a new version. Each version is collected by itself, and none replaces another.
+- No count is shown for a version until it's announced, since nobody can yet tell which of its frames are redundant.
+- A mixture that isn't the announced block size is ignored. So is an announcement that doesn't hash to its version, or whose name is `.` or `..` or has a slash, a backslash or a control character.
+- An announcement's seed is written as 0, and ignored when it's read.
+- A frame that's split between two recordings is lost. One that lies wholly inside another valid frame is taken for that frame's data, and one that starts inside two others is skipped. Two frames that only overlap are both heard.
+- If any recording can't be read, the run saves nothing. One with no valid frames isn't an error, and exits with 1.
+- Each version is saved by itself. A run that's interrupted can be run again, and trouble with one version doesn't hold up the others.
+- Damaged progress is reported with exit code 2, and is never overwritten.
+- A solved file that's been removed is written again by the next run that reports on it. One that's been edited is left alone, and reported with exit code 2.
+- `encode` refuses to write over the file that it's encoding, but replaces any other that `--out` names.
+- What `collect` says about each version goes to standard output. The counts for each recording, and `encode`'s summary, go to standard error.
