@@ -1,8 +1,10 @@
 // These tests run the real main on a simulated machine.
 import server/scenarios {
   CommandResult, check_all_or_nothing, check_concurrent, main_host, read_file, read_file_bytes,
-  run_command, write_file,
+  run_command, start_command, write_file,
 }
+import tasks
+import unix
 
 const log_version = "c210e8944674e174"
 const log_text = "battery 7.9 V, panel 41 C, all is well\n"
@@ -330,5 +332,25 @@ test "two runs that start a collection at once both count" with scenarios {
     check_concurrent("collect --into d first", "collect --into d second", reads: [
       "collect --into d",
     ])
+  })
+}
+
+fn bytes_of(path: Str) -> List<u8> { read_file_bytes(path) else panic("the file was written") }
+
+// Feeds a command's input, leaves it open as a receiver does, and sends a signal.
+fn stop_command(arguments: Str, input: [u8], signal: unix.SignalKind) -> CommandResult {
+  process = start_command(arguments)
+  process.type_bytes(input)
+  _ = tasks.sleep(3s)
+  process.signal(signal)
+  exit_code = process.wait_for_exit(1m) else panic("the signal ends the command")
+  CommandResult { exit_code, stdout: process.stdout(), stderr: process.stderr() }
+}
+
+test "a live pass that's stopped by Ctrl-C is kept" with scenarios {
+  with_tool(() => {
+    record("pass", 0, 2)
+    _ = stop_command("collect --into d -", bytes_of("pass"), :int)
+    expect run_command("collect --into d").stdout == progress_line(2)
   })
 }
