@@ -354,3 +354,53 @@ test "a live pass that's stopped by Ctrl-C is kept" with scenarios {
     expect run_command("collect --into d").stdout == progress_line(2)
   })
 }
+
+type StopSignal = unix.SignalKind where it is :int | :term | :hup
+
+table Recordings | arguments: Str {
+  alone          | "-"
+  twice          | "- -"
+  first          | "- short2"
+  among_others   | "short1 - long"
+}
+
+// The pass may be cut anywhere, and may leave the file solved or not.
+test "a signal ends a live pass just as the end of input does" (
+  signal: StopSignal,
+  recordings: Recordings,
+  size: u16,
+) with scenarios {
+  with_collection_begun(() => {
+    command = "collect --into d {recordings.arguments}"
+    stream = bytes_of("long")
+    pass = stream[..Int(size) % (stream.size + 1)]
+    earlier = bytes_of(progress_path)
+    stopped = stop_command(command, pass, signal)
+    kept = (read_file_bytes(progress_path), read_file(solved_path))
+
+    write_file(progress_path, earlier)
+    expect stopped == run_command(command, input: pass)
+    expect kept == (read_file_bytes(progress_path), read_file(solved_path))
+  })
+}
+
+test "a stopped pass is kept even if a later recording can't be read" with scenarios {
+  with_tool(() => {
+    record("pass", 0, 2)
+    record("more", 2, 12)
+    command = "collect --into d - missing more"
+    expect run_command(command, input: bytes_of("pass")).exit_code == 2
+    expect read_file_bytes(progress_path) is none
+
+    expect stop_command(command, bytes_of("pass"), each(:int, :term, :hup)) == CommandResult {
+      exit_code: 2,
+      stdout: solved_line,
+      stderr: "-: 3 valid frames, 0 bytes skipped\n"
+        + "satpass: \"missing\": no such file or folder\n"
+        + "more: 13 valid frames, 0 bytes skipped\n",
+    }
+
+    _ = stop_command("collect --into e - missing", bytes_of("pass"), :int)
+    expect run_command("collect --into e").stdout == progress_line(2)
+  })
+}

@@ -1,0 +1,158 @@
+#!/usr/bin/env python3
+# Stops live passes of the built program with real signals, pipes and terminals.
+import fcntl
+import os
+import pty
+import random
+import subprocess
+import termios
+import time
+import tty
+from signal import SIG_DFL, SIG_IGN, SIGCONT, SIGHUP, SIGINT, SIGSTOP, SIGTERM, signal
+from subprocess import PIPE
+
+PROGRAM = os.environ["PROGRAM"]
+STOP_SIGNALS = [SIGINT, SIGTERM, SIGHUP]
+FIRST_REPORT = b"5818b710447c1d80 log.txt: 57 of 103 independent frames, 46 more needed\n"
+
+
+def run(*arguments):
+    return subprocess.run([PROGRAM, *arguments], capture_output=True, timeout=60)
+
+
+def encode(name, contents):
+    with open(name, "wb") as file:
+        file.write(contents)
+    return run("encode", name, "-o", "-").stdout
+
+
+def start(folder, recordings=("-",), ignored=None, **streams):
+    def set_signals():
+        for each in STOP_SIGNALS:
+            signal(each, SIG_IGN if each == ignored else SIG_DFL)
+        os.setpgid(0, 0)
+
+    streams = {"stdin": PIPE, "stdout": PIPE, "stderr": PIPE, **streams}
+    command = [PROGRAM, "collect", "--into", folder, *recordings]
+    return subprocess.Popen(command, bufsize=0, preexec_fn=set_signals, **streams)
+
+
+def wait_for_unread(pipe, size):
+    deadline = time.monotonic() + 60
+    while memoryview(fcntl.ioctl(pipe, termios.FIONREAD, bytes(4))).cast("i")[0] != size:
+        assert time.monotonic() < deadline, f"the input never had {size} bytes left"
+        time.sleep(0.005)
+
+
+def feed(process, recording):
+    process.stdin.write(recording)
+    wait_for_unread(process.stdin, 0)
+
+
+def expect_first_pass_kept(process, folder):
+    assert process.wait(60) == 1, (folder, process.returncode)
+    assert process.stdout.read() == FIRST_REPORT, folder
+    assert run("collect", "--into", folder).stdout == FIRST_REPORT, folder
+
+
+def check_open_pipe(folder, stop, ignored=None):
+    process = start(folder, ignored=ignored)
+    feed(process, pass1)
+    process.send_signal(stop)
+    expect_first_pass_kept(process, folder)
+
+
+def check_feeder_ends_too(folder):
+    """The end of the input races the signal."""
+    process = start(folder)
+    feed(process, pass1)
+
+    def join_group():
+        signal(SIGINT, SIG_DFL)
+        os.setpgid(0, process.pid)
+
+    feeder = subprocess.Popen(["sleep", "60"], stdout=process.stdin, preexec_fn=join_group)
+    process.stdin.close()
+    os.killpg(process.pid, SIGINT)
+    feeder.wait()
+    expect_first_pass_kept(process, folder)
+
+
+def check_late_signal(folder, stop):
+    """The end of the input wins that race by far."""
+    process = start(folder)
+    feed(process, photo)
+    process.stdin.close()
+    assert b"valid frames" in process.stderr.readline()
+    process.send_signal(stop)
+    assert process.wait(60) == 0, (folder, process.returncode)
+
+
+def check_reader_ends_too(folder):
+    """As when Ctrl-C also ends a `tee` that was keeping the report."""
+    process = start(folder)
+    feed(process, pass1)
+    process.stdout.close()
+    process.stderr.close()
+    process.send_signal(SIGINT)
+    assert process.wait(60) == 2, (folder, process.returncode)
+    assert run("collect", "--into", folder).stdout == FIRST_REPORT, folder
+
+
+def check_hang_up(folder):
+    """A line that hangs up fails the read, as well as sending SIGHUP."""
+    receiver, line = pty.openpty()
+    tty.setraw(line)
+    os.write(receiver, pass1[:1000])
+    wait_for_unread(line, 1000)
+    process = start(folder, stdin=line)
+    wait_for_unread(line, 0)
+
+    # The program is paused, so that it meets both together.
+    process.send_signal(SIGSTOP)
+    os.waitpid(process.pid, os.WUNTRACED)
+    os.close(receiver)
+    process.send_signal(SIGHUP)
+    process.send_signal(SIGCONT)
+    assert process.wait(60) == 1, (folder, process.returncode)
+    assert b" 3 of 103 " in run("collect", "--into", folder).stdout
+
+
+def start_stuck(folder, recordings):
+    """Returns a run that's waiting for a named pipe, and that pipe's other end."""
+    process = start(folder, recordings)
+    if recordings[0] == "-":
+        feed(process, pass1)
+        process.send_signal(SIGINT)
+    return process, open("stuck", "wb")
+
+
+def check_signal_before_live_pass(folder, recordings, stop):
+    process, pipe = start_stuck(folder, recordings)
+    with pipe:
+        process.send_signal(stop)
+        assert process.wait(60) == -stop, (folder, process.returncode)
+
+
+def check_second_ctrl_c(folder):
+    process, pipe = start_stuck(folder, ["-", "stuck"])
+    with pipe:
+        time.sleep(0.5)  # The runtime takes two that come close together for one.
+        process.send_signal(SIGINT)
+        assert process.wait(60) == -SIGINT, (folder, process.returncode)
+
+
+pass1 = encode("log.txt", b"".join(b"%d\n" % number for number in range(1, 5001)))[:15000]
+photo = encode("photo", random.Random(0).randbytes(1_000_000))
+os.mkfifo("stuck")
+for stop in STOP_SIGNALS:
+    check_open_pipe(f"open-{stop.name}", stop)
+    check_late_signal(f"late-{stop.name}", stop)
+    check_signal_before_live_pass(f"files-{stop.name}", ["stuck"], stop)
+    check_signal_before_live_pass(f"early-{stop.name}", ["stuck", "-"], stop)
+for number in range(20):
+    check_feeder_ends_too(f"feeder{number}")
+check_open_pipe("background", SIGINT, ignored=SIGINT)  # A script's `&` starts it like this.
+check_reader_ends_too("reader")
+check_hang_up("hang-up")
+check_second_ctrl_c("second")
