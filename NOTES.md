@@ -9,8 +9,9 @@ None.
 3. A duplicate or redundant frame never increases the progress that I'm shown.
 4. A frame that I hear before its announcement is kept, and counts once the announcement comes.
 5. Frames from different versions of a file are never mixed.
-6. What I've collected is never lost, whether to a crash, a second run at the same time or a damaged recording.
+6. Progress that I've saved is never lost, whether to a crash, a second run at the same time or a damaged recording. It still opens and counts in a later release.
 7. Nothing that I hear can write outside my collection's folder, or replace a file of mine.
+8. Stopping a live pass with one SIGINT, SIGTERM or SIGHUP keeps every whole frame that `collect` had read.
 
 ## Other rules
 - The frame format in README.md stays as it is, with its 8-byte version.
@@ -23,7 +24,9 @@ None.
 - A mixture that isn't the announced block size is ignored. So is an announcement that doesn't hash to its version, or whose name is `.` or `..` or has a slash, a backslash or a control character.
 - An announcement's seed is written as 0, and ignored when it's read.
 - A frame that's split between two recordings is lost. One that lies wholly inside another valid frame is taken for that frame's data, and one that starts inside two others is skipped. Two frames that only overlap are both heard.
-- If any recording can't be read, the run saves nothing. One with no valid frames isn't an error, and exits with 1.
+- If any recording can't be read, the run exits with 2. It saves nothing, unless a signal has stopped its live pass: rule 8 then comes first, and the recordings that could be read are collected.
+- A recording with no valid frames isn't an error, and exits with 1.
+- Once a run has begun to read standard input, one signal doesn't end it, even after the input has ended. A second Ctrl-C does. Such a run exits with 2 if the reader of its report has gone. Any other run is ended by a signal or a closed pipe as usual. Under `nohup`, SIGHUP is ignored.
 - Each version is saved by itself. A run that's interrupted can be run again, and trouble with one version doesn't hold up the others.
 - Damaged progress is reported with exit code 2, and is never overwritten.
 - A solved file that's been removed is written again by the next run that reports on it. One that's been edited is left alone, and reported with exit code 2.

@@ -34,6 +34,17 @@ The time to solve a file grows with about the cube of its number of blocks. With
 of 232 bytes, 1 MB takes half a second, 4 MB about 15 seconds and 8 MB three minutes. So give a
 large file a `--block-size` that keeps it under some 10,000 blocks.
 
+### A live pass
+
+While `collect` is reading standard input, Ctrl-C (SIGINT), SIGTERM or SIGHUP ends that recording, as
+the end of input would. The run then reads any other recordings, solves, saves and reports as usual,
+however long that takes.
+
+Nothing is saved until then, so a second signal, SIGKILL or a power cut still loses an unsaved pass.
+To keep a copy that you can collect later, use `tee`:
+
+    $ receiver | tee pass3 | satpass collect --into downlink -
+
 ## The frames
 
 Numbers are big-endian.
@@ -107,6 +118,8 @@ Writing:
   files from the first release, and through kills, power cuts, disk failures and two runs at once.
 - That `collect` scans every recording, hands each version its list of frames, writes out a solved
   file and prints the count that it has. That `encode` writes the frames that its options ask for.
+- That a signal ends a live pass, and keeps every whole frame that had been read. That's tested on
+  generated passes, and with real signals, pipes and a terminal.
 - Which blocks a seed selects, the zeros in the last block, and how a version is worked out. These,
   the frames and the progress after each lossy pass are compared with a second implementation of the
   format.

@@ -7,6 +7,7 @@ import ./collection { is_below }
 import ./description { BlockSize, Name, TooManyBlocks, Version, max_block_size }
 import ./encoder { Encoder, Interval, Schedule, seed_count }
 import ./frame { Frame, scan }
+import ./live_pass { LivePass, with_live_pass }
 import ./transfer { SolvedFile, Transfer }
 
 // A run exits with the highest code that applies to any version.
@@ -36,6 +37,9 @@ data CollectOptions {
 Command is cli.Cli
 EncodeOptions is cli.Cli { out as "-o --out STREAM", frames as "-n --frames" }
 CollectOptions is cli.Cli { into as "--into FOLDER" }
+
+// The frames in a run's recordings.
+type Heard = Map<Version, List<Frame>>
 
 // How one version stands.
 data Report { line: Text, exit_code: u8 }
@@ -87,26 +91,25 @@ fn encode(file: Path, options: EncodeOptions) -> u8 {
   exit_done
 }
 
-fn read_recordings(recordings: [cli.FileOrDash]) -> Map<Version, List<Frame>> {
-  // Every frame that's found is listed under its own version.
-  claim if succeeds {
-    every scan returned reception {
-      every found in reception.frames {
-        result.get(found.version()) is some(listed) and listed.has(found)
-      }
-    }
+// Lists the frames that a recording has under their versions.
+fn take_in(edit heard: Heard, name: Str, recording: [u8]) {
+  claim every scan returned reception {
+    every found in reception.frames { is_listed(heard, found) }
   }
 
-  var heard = Map<Version, List<Frame>>()
-  for recording in recordings {
-    reception = scan(io.reader_or_stdin(recording.path()).read_all())
-    frames = reception.frames.size.with_noun("valid frame", "valid frames")
-    skipped = reception.skipped_bytes.with_noun("byte", "bytes")
-    io.print_error("{recording.text()}: {frames}, {skipped} skipped")
-    for found in take reception.frames { heard.get_or_insert(found.version(), []).push(found) }
+  claim every earlier: Frame {
+    if is_listed(old heard, earlier) { is_listed(heard, earlier) }
   }
 
-  heard
+  reception = scan(recording)
+  frames = reception.frames.size.with_noun("valid frame", "valid frames")
+  skipped = reception.skipped_bytes.with_noun("byte", "bytes")
+  io.print_error("{name}: {frames}, {skipped} skipped")
+  for found in take reception.frames { heard.get_or_insert(found.version(), []).push(found) }
+}
+
+spec fn is_listed(heard: Heard, found: Frame) -> Bool {
+  heard.get(found.version()) is some(listed) and listed.has(found)
 }
 
 // Writes out the file if it's solved, and says how it stands.
@@ -159,8 +162,53 @@ fn collect(recordings: [cli.FileOrDash], folder: Path) -> u8 {
     }
   }
 
-  heard = read_recordings(recordings)
+  // Every frame that's found is listed under its own version.
+  claim before save_and_report(_, listed, _) {
+    every scan returned reception {
+      every found in reception.frames { is_listed(listed, found) }
+    }
+  }
+
+  var heard: Heard = Map()
+  for at, recording in recordings {
+    path = recording.path() else return with_live_pass((edit pass) => {
+      collect_live(edit pass, recordings[at..], edit heard, folder) catch e {
+        io.report(exit_trouble, "satpass: {e}")
+      }
+    })
+
+    take_in(edit heard, recording.text(), io.reader(path).read_all())
+  }
+
   versions = if recordings.is_empty() { collection.versions(folder) } else { heard.keys() }
+  save_and_report(versions, heard, folder)
+}
+
+// Finishes a run that has come to `-`, which is the first of these recordings.
+fn collect_live(
+  edit pass: LivePass,
+  recordings: [cli.FileOrDash],
+  edit heard: Heard,
+  folder: Path,
+) -> u8 {
+  var exit_code = exit_done
+  for recording in recordings {
+    contents = {
+      if recording.path() is some(path) { io.reader(path).read_all() } else { pass.read() }
+    } catch e {
+      // A pass that was stopped is kept, whatever becomes of the recordings after it.
+      if not pass.was_stopped() { fail e }
+      exit_code = io.report(exit_trouble, "satpass: {e}")
+      continue
+    }
+
+    take_in(edit heard, recording.text(), contents)
+  }
+
+  max(exit_code, save_and_report(heard.keys(), heard, folder))
+}
+
+fn save_and_report(versions: [Version], heard: Heard, folder: Path) -> u8 {
   if versions.is_empty() {
     io.with_stdout(add => add("no valid frames were found\n"))
     return exit_unsolved
