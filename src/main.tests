@@ -404,3 +404,50 @@ test "a stopped pass is kept even if a later recording can't be read" with scena
     expect run_command("collect --into e").stdout == progress_line(2)
   })
 }
+
+// These two files have one version, when they're sent as log.txt in blocks of 8 bytes.
+table Twin | contents: Str {
+  a        | "6b1941be9b5aa96d"
+  b        | "7a55ae1bdf527e34"
+}
+
+const twin_version = "03fbf3302b765b1c"
+const twin_path = "d/{twin_version}/log.txt"
+const twin_solved_line = "{twin_version} log.txt: solved, in {twin_path}\n"
+
+const clash_line =
+  "{twin_version}: two different files share this version; collect them into separate folders\n"
+
+fn record_twins() {
+  for twin in Twin.all {
+    write_file(twin.name, twin.contents)
+    outcome = run_command("encode {twin.name} --name log.txt --block-size 8 -o {twin.name}.stream")
+    expect outcome.exit_code == 0 and outcome.stdout == "" and outcome.stderr.contains(twin_version)
+  }
+}
+
+test "two files that share a version are refused" with scenarios {
+  with_tool(() => {
+    record_twins()
+    write_file("other.txt", "hello\n")
+    expect run_command("encode other.txt -o c.stream").stderr.contains("c1ca3c602ea4e957")
+    other_line = "c1ca3c602ea4e957 other.txt: solved, in d/c1ca3c602ea4e957/other.txt\n"
+
+    together = run_command("collect --into d a.stream b.stream c.stream")
+    expect (together.exit_code, together.stdout) == (2, clash_line + other_line)
+    main_host().edit_disk(disk => {
+      expect not disk.files.any((path, _) => path.contains(twin_version))
+    })
+
+    expect run_command("collect --into d") == CommandResult { stdout: other_line }
+
+    first = run_command("collect --into d b.stream")
+    expect (first.exit_code, first.stdout) == (0, twin_solved_line)
+
+    second = run_command("collect --into d a.stream")
+    expect (second.exit_code, second.stdout) == (2, clash_line)
+    expect run_command("collect --into d")
+      == CommandResult { stdout: twin_solved_line + other_line }
+    expect read_file(twin_path) == Twin.b.contents
+  })
+}
