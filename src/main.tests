@@ -451,3 +451,68 @@ test "two files that share a version are refused" with scenarios {
     expect read_file(twin_path) == Twin.b.contents
   })
 }
+
+// The first `count` frames of a twin's stream, perhaps without the announcement that starts it.
+data TwinPass { twin: Twin, count: FrameCount, is_announced: Bool }
+type FrameCount = Int where 2 <= it <= 6
+type TwinRun = List<TwinPass> where 1 <= it.size <= 3
+type TwinRuns = List<TwinRun> where it.size <= 5
+
+fn twin_files() -> (List<u8>?, Text?) {
+  (read_file_bytes("d/{twin_version}.progress"), read_file(twin_path))
+}
+
+test "a run is refused just if a second file is announced, and then changes nothing" (
+  runs: TwinRuns,
+) with scenarios {
+  with_tool(() => {
+    record_twins()
+    var saved = Set<Twin>()
+    for passes in runs {
+      var command = "collect --into d", announced = copy saved
+      for at, pass in passes {
+        frames = frames_in("{pass.twin.name}.stream")
+        first = if pass.is_announced { 0 } else { 1 }
+        write_file("pass{at}", frames[first..pass.count].flat_map(sent => sent.to_bytes()))
+        command.add(" pass{at}")
+        if pass.is_announced { announced.add(pass.twin) }
+      }
+
+      // A run that's refused mustn't even bring back a solved file that was removed.
+      main_host().edit_disk(disk => { _ = disk.files.swap_remove(twin_path) })
+      earlier = twin_files()
+      outcome = run_command(command)
+      if announced.size == 2 {
+        expect (outcome.exit_code, outcome.stdout) == (2, clash_line)
+        expect twin_files() == earlier
+      } else {
+        saved = announced
+        match read_file(twin_path) {
+          some(contents) => {
+            expect outcome.exit_code == 0
+            expect saved.keys() is [twin] and contents == twin.contents
+          }
+          none => expect outcome.exit_code == 1
+        }
+      }
+    }
+  })
+}
+
+test "a refused run doesn't make the folder" with scenarios {
+  with_tool(() => {
+    record_twins()
+    both = bytes_of("a.stream") + bytes_of("b.stream")
+    expect run_command("collect --into d -", input: both).stdout == clash_line
+    expect run_command("collect --into d") == trouble("\"d\": no such file or folder")
+  })
+}
+
+test "of two runs at once whose files share a version, one is refused" with scenarios {
+  with_tool(() => {
+    record_twins()
+    check_concurrent("collect --into d a.stream", "collect --into d b.stream", reads: [
+      "collect --into d",
+    ])
+  })
+}

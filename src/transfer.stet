@@ -163,6 +163,23 @@ spec fn is_announced_in(frames: [Frame], version: Version) -> Bool {
   }
 }
 
+// Whether this is the progress of the very file that each of its version's announcements describes.
+pub spec fn Transfer.agrees_with(self, frames: [Frame]) -> Bool {
+  every heard in frames {
+    if heard is :announcement(announced) and announced.version() == @version {
+      @stage.description() == announced
+    }
+  }
+}
+
+fn Stage.description(self) -> Description? {
+  match self {
+    :unannounced(_) => none
+    :solving(attempt) => attempt.description
+    :solved(file) => file.description
+  }
+}
+
 pub fn Transfer.new(version: Version) -> Transfer {
   claim result.version == version and result.stage.is_in_step()
   claim every sent: Original { result.stage.is_true_of(sent) }
@@ -177,6 +194,9 @@ pub fn Transfer.hear(edit self, frames: [Frame]) {
   // No frames can crash this or keep it going forever, even if they're forged.
   claim never panics
   claim terminates
+
+  // No other file is ever taken for one that was announced.
+  claim if succeeds { @agrees_with(frames) }
 
   // No mixture that's of use is dropped, whether it comes before or after the announcement.
   claim every mixture: Mixture {
