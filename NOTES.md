@@ -4,11 +4,11 @@
 None.
 
 ## Rules that must always hold
-1. A file that I'm given is exactly the file that was sent.
+1. A file that I'm given is exactly the file that was sent. A run that hears my file's announcement never reports another file as its solution.
 2. As soon as the valid frames hold enough independent information, I get the file.
 3. A duplicate or redundant frame never increases the progress that I'm shown.
 4. A frame that I hear before its announcement is kept, and counts once the announcement comes.
-5. Frames from different versions of a file are never mixed.
+5. Frames from different versions of a file are never mixed. If two files are announced under one version, the run keeps none of that version's frames. README.md gives the limit, for mixtures that come without their own announcement.
 6. Progress that I've saved is never lost, whether to a crash, a second run at the same time or a damaged recording. It still opens and counts in a later release.
 7. Nothing that I hear can write outside my collection's folder, or replace a file of mine.
 8. Stopping a live pass with one SIGINT, SIGTERM or SIGHUP keeps every whole frame that `collect` had read.
@@ -28,7 +28,8 @@ None.
 - A recording with no valid frames isn't an error, and exits with 1.
 - Once a run has begun to read standard input, one signal doesn't end it, even after the input has ended. A second Ctrl-C does. Such a run exits with 2 if the reader of its report has gone. Any other run is ended by a signal or a closed pipe as usual. Under `nohup`, SIGHUP is ignored.
 - Each version is saved by itself. A run that's interrupted can be run again, and trouble with one version doesn't hold up the others.
+- A run that's refused for two files with one version leaves no trace of them, so later runs don't mention it. It doesn't make the folder, unless another version needs it.
 - Damaged progress is reported with exit code 2, and is never overwritten.
-- A solved file that's been removed is written again by the next run that reports on it. One that's been edited is left alone, and reported with exit code 2.
+- A solved file that's been removed is written again by the next run that reports it as solved. One that's been edited is left alone, and reported with exit code 2.
 - `encode` refuses to write over the file that it's encoding, but replaces any other that `--out` names.
 - What `collect` says about each version goes to standard output. The counts for each recording, and `encode`'s summary, go to standard error.

@@ -45,6 +45,20 @@ To keep a copy that you can collect later, use `tee`:
 
     $ receiver | tee pass3 | satpass collect --into downlink -
 
+### Two files that share a version
+
+A version has 8 bytes, so a sender can make two files share one on purpose. If a run hears an
+announcement that differs from the saved one, or from another in that run, it exits with 2 and says:
+
+    VERSION: two different files share this version; collect them into separate folders
+
+It keeps none of that version's frames, and makes or changes nothing of that version's in the folder.
+Other versions go on as usual.
+
+Mixtures that are heard without their own announcement can't be told apart. They're taken for those
+of the file that's announced in the folder, and the run reports on that file. They can hold it up as
+any wrong mixtures can, but can't change it.
+
 ## The frames
 
 Numbers are big-endian.
@@ -85,7 +99,12 @@ Finding frames:
   own version.
 - The frames that are found add up to at most twice the size of the recording.
 
-Taking in a version's frames:
+Telling files apart:
+- A run that hears a file's announcement reports on no other file of that version.
+- A version's frames are refused just if they and its progress hold two different announcements. The
+  progress then stays as it was.
+
+Taking in a version's frames, unless they're refused:
 - No mixture that's marked with another version is kept. Every one of the right size is kept until the
   file is solved, even before the announcement. A solved file then stays as it is.
 - If none of the version's frames is wrong, the file is solved as soon as it's been announced and no
@@ -120,13 +139,10 @@ Writing:
   file and prints the count that it has. That `encode` writes the frames that its options ask for.
 - That a signal ends a live pass, and keeps every whole frame that had been read. That's tested on
   generated passes, and with real signals, pipes and a terminal.
+- That a refusal is reported, and leaves the folder as it was.
 - Which blocks a seed selects, the zeros in the last block, and how a version is worked out. These,
   the frames and the progress after each lossy pass are compared with a second implementation of the
   format.
 - Finding a frame that's wrong although its checksum is right, from just a few spare ones. That the
   count is right while such a one is kept, and that mixtures are kept in the order first heard.
 - The number of bytes skipped, and refusing a name that could upset a terminal.
-
-Nothing rules out two files whose 8-byte versions are the same, and a sender can make such a pair on
-purpose. Their frames are taken for one version's. Only the first to be announced can be solved, and
-a recording of the other then reports that one as solved.

@@ -40,9 +40,13 @@ pub fn load(folder: Path, version: Version) -> Transfer {
 
 // Adds frames to a version's saved progress. Other runs that add to it wait their turn.
 pub fn add(folder: Path, version: Version, frames: [Frame]) -> Transfer {
+  claim if succeeds { result.version == version and result.agrees_with(frames) }
+
+  // Frames that clash among themselves are refused before even the folder is made.
+  var latest = Transfer.new(version)
+  latest.check_announcements(frames)
   io.make_folders(folder)
   path = progress_path(folder, version)
-  var latest = Transfer.new(version)
   io.update(path, saved => {
     latest = match saved {
       none => Transfer.new(version)

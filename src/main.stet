@@ -8,7 +8,7 @@ import ./description { BlockSize, Name, TooManyBlocks, Version, max_block_size }
 import ./encoder { Encoder, Interval, Schedule, seed_count }
 import ./frame { Frame, scan }
 import ./live_pass { LivePass, with_live_pass }
-import ./transfer { SolvedFile, Transfer }
+import ./transfer { SolvedFile, Transfer, VersionClash }
 
 // A run exits with the highest code that applies to any version.
 const exit_done: u8 = 0
@@ -143,6 +143,29 @@ fn conclude(folder: Path, progress: Transfer) -> Report {
   }
 }
 
+// Saves what was heard of one version, and says how it stands.
+fn collect_version(folder: Path, version: Version, heard: Heard) -> Report {
+  // A run that hears a file's announcement reports on no other file of that version.
+  claim before conclude(_, reported) {
+    if heard.get(version) is some(frames) {
+      reported.version == version and reported.agrees_with(frames)
+    }
+  }
+
+  progress = match heard.get(version) {
+    some(frames) => collection.add(folder, version, frames) catch VersionClash {} {
+      return Report {
+        line: "{version.hex()}: two different files share this version; "
+          + "collect them into separate folders",
+        exit_code: exit_trouble,
+      }
+    }
+    none => collection.load(folder, version)
+  }
+
+  conclude(folder, progress)
+}
+
 fn collect(recordings: [cli.FileOrDash], folder: Path) -> u8 {
   // Nothing is made but the folder, and VERSION.progress, VERSION/ and VERSION/NAME in it. Only
   // progress is ever replaced, and only a file that has its announced digest is written out.
@@ -217,14 +240,7 @@ fn save_and_report(versions: [Version], heard: Heard, folder: Path) -> u8 {
   var lines = List<Text>(), exit_code = exit_done
   for version in versions {
     // Trouble with one version doesn't hold up the others.
-    report = {
-      progress = match heard.get(version) {
-        some(frames) => collection.add(folder, version, frames)
-        none => collection.load(folder, version)
-      }
-
-      conclude(folder, progress)
-    } catch e {
+    report = collect_version(folder, version, heard) catch e {
       exit_code = io.report(exit_trouble, "satpass: {e}")
       continue
     }

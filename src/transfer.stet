@@ -34,6 +34,9 @@ pub type SolvedFile { pub readonly description: Description, pub readonly conten
   // Nothing is given out as solved unless it has the announced size and digest.
   claim @contents.size == @description.size and sha256.sha256(@contents) == @description.digest
 
+// Two different files have been announced under one version.
+pub data VersionClash {}
+
 pub Transfer is Bytes { is_saved = true }
 pub Attempt is Bytes
 pub SolvedFile is Bytes
@@ -172,6 +175,21 @@ pub spec fn Transfer.agrees_with(self, frames: [Frame]) -> Bool {
   }
 }
 
+// Whether the file was announced under this version, earlier or in these frames.
+spec fn Transfer.is_told_of(self, file: Description, frames: [Frame]) -> Bool {
+  @stage.description() == file or any heard in frames {
+    heard is :announcement(announced) and announced == file and announced.version() == @version
+  }
+}
+
+spec fn Transfer.is_told_of_two_files(self, frames: [Frame]) -> Bool {
+  any one: Description {
+    any other: Description {
+      one != other and @is_told_of(one, frames) and @is_told_of(other, frames)
+    }
+  }
+}
+
 fn Stage.description(self) -> Description? {
   match self {
     :unannounced(_) => none
@@ -187,6 +205,21 @@ pub fn Transfer.new(version: Version) -> Transfer {
   Transfer { version, stage: :unannounced(Set()) }
 }
 
+// A version is only the start of a hash, so a sender can make two files that share one.
+pub fn Transfer.check_announcements(self, frames: [Frame]) {
+  claim fails == @is_told_of_two_files(frames)
+
+  var known = @stage.description()
+  for at, heard in frames {
+    invariant every file: Description { @is_told_of(file, frames[..at]) == (known == file) }
+
+    if heard is :announcement(announced) and announced.version() == @version {
+      if known is some(earlier) and earlier != announced { fail VersionClash {} }
+      known = announced
+    }
+  }
+}
+
 // Takes in the frames that belong to this version, and solves the file if they're enough.
 pub fn Transfer.hear(edit self, frames: [Frame]) {
   claim @version == old @version
@@ -198,9 +231,14 @@ pub fn Transfer.hear(edit self, frames: [Frame]) {
   // No other file is ever taken for one that was announced.
   claim if succeeds { @agrees_with(frames) }
 
+  // The frames are refused just if they bring a second file's announcement, and none is then kept.
+  claim fails == (old self).is_told_of_two_files(frames)
+  claim if fails { identical(self, old self) }
+
   // No mixture that's of use is dropped, whether it comes before or after the announcement.
   claim every mixture: Mixture {
-    if @stage.can_use(mixture)
+    if succeeds
+        and @stage.can_use(mixture)
         and ((old @stage).holds(mixture) or is_among(frames, @version, mixture)) {
       @stage.holds(mixture)
     }
@@ -214,8 +252,10 @@ pub fn Transfer.hear(edit self, frames: [Frame]) {
   }
 
   // No announcement is missed or forgotten.
-  claim (@stage is :unannounced(_))
-    == (old @stage is :unannounced(_) and not is_announced_in(frames, @version))
+  claim if succeeds {
+    (@stage is :unannounced(_))
+      == (old @stage is :unannounced(_) and not is_announced_in(frames, @version))
+  }
 
   // If no frame is wrong, then a solved file is exactly the one that was sent, and an announced
   // file is left unsolved only while the mixtures can't tell it from another.
@@ -233,7 +273,7 @@ pub fn Transfer.hear(edit self, frames: [Frame]) {
   // No wrong frames can spoil a file for good. Once the count is full, they hold it up only until
   // the right ones that came after them are enough by themselves.
   claim every sent: Original {
-    if @stage is :solving(attempt) and attempt.solver.needed() <= 0 {
+    if succeeds and @stage is :solving(attempt) and attempt.solver.needed() <= 0 {
       not attempt.ends_with_enough(sent)
     }
   }
@@ -253,8 +293,10 @@ pub fn Transfer.hear(edit self, frames: [Frame]) {
   // A solved file stays as it is.
   claim if old @stage is :solved(_) { identical(self, old self) }
 
+  @check_announcements(frames)
   for at, heard in frames {
     invariant if (old @stage).is_in_step() { @stage.is_in_step() }
+    invariant if @stage.description() is some(file) { (old self).is_told_of(file, frames) }
     invariant (@stage is :unannounced(_))
       == (old @stage is :unannounced(_) and not is_announced_in(frames[..at], @version))
     invariant every sent: Original {
@@ -297,6 +339,13 @@ pub fn Transfer.hear(edit self, frames: [Frame]) {
 }
 
 fn Stage.hear(edit self, heard: Frame) {
+  claim if old self is :solving(before) {
+    self is :solving(after)
+      and before.solver.rank() <= after.solver.rank() <= before.solver.rank() + 1
+      and (identical(after.solver, before.solver)
+        or (heard is :mixture(_, mixture) and before.is_news(mixture)))
+  }
+
   match heard {
     :announcement(announced) => if self is :unannounced(kept) {
       self = :solving(Attempt.new(announced, kept.keys()))
