@@ -516,3 +516,19 @@ test "of two runs at once whose files share a version, one is refused" with scen
     ])
   })
 }
+
+test "a wrong frame at each end doesn't hold up the right ones between them" with scenarios {
+  with_tool(() => {
+    contents = List.filled_by(100, at => u8(at))
+    write_file("photo", contents)
+    _ = run_command("encode photo -o pass --block-size 1 -n 1002 --announce-every 1002")
+    var frames = frames_in("pass")
+    for at in [1, 1002] {
+      if edit frames[at] is :mixture(_, mixture) { mixture.payload[0] ^= 4 }
+    }
+
+    faulty = frames.flat_map(sent => sent.to_bytes())
+    expect run_command("collect --into d -", input: faulty).exit_code == 0
+    expect read_file_bytes("d/{frames[0].version().hex()}/photo") == contents
+  })
+}
