@@ -32,30 +32,37 @@ test "saving between passes changes nothing" (block_count: BlockCount, passes: L
 // Few errors, so that they often cancel. A mixture with an error of 0 is right.
 type Error = u8 where it < 4
 
-// The model lists every selection that the later mixtures can be combined into. Each frame is a
-// pass of its own, since the order that they were heard in has to last from one run to the next.
-test "enough right mixtures solve a file, whatever came before them" (
-  earlier: List<(u8, Error)>,
-  announced_after: u8,
-) {
-  encoder = Encoder.new("log", "orbit 1", 2)
-  version = encoder.description.version()
-  var frames = List<Frame>()
-  for (seed, error) in earlier {
-    var mixture = encoder.mixture(seed)
+fn four_blocks() -> Encoder { Encoder.new("log", "orbit 1", 2) }
+
+fn with_errors(heard: [(u8, Error)]) -> List<Mixture> {
+  heard.map(((seed, error)) => {
+    var mixture = four_blocks().mixture(seed)
     mixture.payload[0] ^= error
-    frames.push(:mixture(version, mixture))
-  }
+    mixture
+  })
+}
 
-  var reachable = Set.of([u64(0)]), new_seed: u32 = 256 + announced_after
+// Returns as few right mixtures as are enough. The model lists every selection that they can be
+// combined into.
+fn just_enough(first_seed: u32) -> List<Mixture> {
+  var mixtures = List<Mixture>(), reachable = Set.of([u64(0)]), seed = first_seed
   while reachable.size < 16 {
-    frames.push(:mixture(version, encoder.mixture(new_seed)))
-    mask = seeds.selection(new_seed, 4).key()[0]
+    mixtures.push(four_blocks().mixture(seed))
+    mask = seeds.selection(seed, 4).key()[0]
     for sum in reachable.keys() { reachable.add(sum ^ mask) }
-    new_seed += 1
+    seed += 1
   }
 
-  frames.insert(announced_after % (frames.size + 1), :announcement(encoder.description))
+  mixtures
+}
+
+// Each frame is a pass of its own, since the order that they were heard in has to last from one run
+// to the next.
+fn expect_solved(mixtures: [Mixture], announced_after: Size) {
+  announced = four_blocks().description
+  version = announced.version()
+  var frames = mixtures.map(mixture => Frame.mixture(version, mixture))
+  frames.insert(announced_after, :announcement(announced))
   var progress = Transfer.new(version)
   for heard in frames {
     progress.hear([heard])
@@ -63,6 +70,25 @@ test "enough right mixtures solve a file, whatever came before them" (
   }
 
   expect progress.stage is :solved(file) and file.contents == "orbit 1".bytes
+}
+
+test "enough right mixtures solve a file, whatever came before them" (
+  earlier: List<(u8, Error)>,
+  announced_after: u8,
+) {
+  mixtures = with_errors(earlier) + just_enough(256 + announced_after)
+  expect_solved(mixtures, announced_after % (mixtures.size + 1))
+}
+
+// The announcement comes last, so that the file can't be solved before the later ones are heard.
+test "twice enough right mixtures solve a file, whatever is around them" (
+  earlier: List<(u8, Error)>,
+  first_seeds: (u8, u8),
+  later: List<(u8, Error)>,
+) {
+  right = just_enough(1000 + first_seeds.0) + just_enough(2000 + first_seeds.1)
+  mixtures = with_errors(earlier) + right + with_errors(later)
+  expect_solved(mixtures, mixtures.size)
 }
 
 const sample: [u8] = embed "golden/solving.progress"

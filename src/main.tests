@@ -532,3 +532,17 @@ test "a wrong frame at each end doesn't hold up the right ones between them" wit
     expect read_file_bytes("d/{frames[0].version().hex()}/photo") == contents
   })
 }
+
+// An earlier release couldn't solve this, from seeds 0 to 21 of log.txt with the same bit wrong in
+// the first and the last. Don't make it again with a later one.
+const held_up_progress: [u8] = embed "golden/held_up.progress"
+
+test "progress that an earlier release couldn't solve needs no new frames" with scenarios {
+  with_tool(() => {
+    record("announcement", 0, 0)
+    write_file(progress_path, held_up_progress)
+    expect run_command("collect --into d {each("", "announcement")}").stdout == solved_line
+    expect read_file(solved_path) == log_text
+    expect bytes_of(progress_path) == solved_progress
+  })
+}

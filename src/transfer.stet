@@ -122,18 +122,34 @@ spec fn could_give(file: [Block], announced: Description, mixtures: [Mixture]) -
   announced.has_shape(file) and every mixture in mixtures { mixture.is_true_of(announced, file) }
 }
 
-// Whether the mixtures from `first` on are all right, and no other file would have given them.
-spec fn Attempt.has_enough_from(self, first: Int, sent: Original) -> Bool {
+// Whether the mixtures from `first` to `end` are all right, and no other file would have given
+// them.
+spec fn Attempt.has_enough_in(self, first: Int, end: Int, sent: Original) -> Bool {
   @description == sent.description
-    and 0 <= first <= @mixtures.size
-    and could_give(sent.blocks, @description, @mixtures.keys()[first..])
+    and 0 <= first <= end <= @mixtures.size
+    and could_give(sent.blocks, @description, @mixtures.keys()[first..end])
     and every other: List<Block> {
-      if could_give(other, @description, @mixtures.keys()[first..]) { other == sent.blocks }
+      if could_give(other, @description, @mixtures.keys()[first..end]) { other == sent.blocks }
     }
+}
+
+spec fn Attempt.has_enough_from(self, first: Int, sent: Original) -> Bool {
+  @has_enough_in(first, @mixtures.size, sent)
 }
 
 spec fn Attempt.ends_with_enough(self, sent: Original) -> Bool {
   any first: Int { @has_enough_from(first, sent) }
+}
+
+// Whether a stretch of right mixtures can be cut into two parts that are each enough.
+spec fn Attempt.has_enough_twice(self, sent: Original) -> Bool {
+  any first: Int {
+    any cut: Int {
+      any end: Int {
+        @has_enough_in(first, cut, sent) and @has_enough_in(cut, end, sent)
+      }
+    }
+  }
 }
 
 // Whether the mixture could raise the count. A duplicate can't, and nor can one of the wrong size
@@ -271,10 +287,11 @@ pub fn Transfer.hear(edit self, frames: [Frame]) {
   }
 
   // No wrong frames can spoil a file for good. Once the count is full, they hold it up only until
-  // the right ones that came after them are enough by themselves.
+  // the right ones that came after them are enough by themselves, or an unbroken stretch of right
+  // ones is enough twice over.
   claim every sent: Original {
     if succeeds and @stage is :solving(attempt) and attempt.solver.needed() <= 0 {
-      not attempt.ends_with_enough(sent)
+      not attempt.ends_with_enough(sent) and not attempt.has_enough_twice(sent)
     }
   }
 
