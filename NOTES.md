@@ -5,7 +5,7 @@ None.
 
 ## Rules that must always hold
 1. A file that I'm given is exactly the file that was sent. A run that hears my file's announcement never reports another file as its solution.
-2. As soon as the valid frames hold enough independent information, I get the file.
+2. As soon as the valid frames hold enough independent information, I get the file. If some mixtures are wrong, I get it once the count is full and the kept ones, in the order first heard, end with enough right ones, or have an unbroken stretch of right ones that can be cut into two parts, each enough by itself.
 3. A duplicate or redundant frame never increases the progress that I'm shown.
 4. A frame that I hear before its announcement is kept, and counts once the announcement comes.
 5. Frames from different versions of a file are never mixed. If two files are announced under one version, the run keeps none of that version's frames. README.md gives the limit, for mixtures that come without their own announcement.
@@ -19,6 +19,7 @@ None.
 - Nothing is signed. Anyone can announce a file of their own, and it's collected as one more version. Forged mixtures can hold up a real file, though they can't change it.
 - `collect` takes as many blocks as the format allows, whatever that costs. A file of 65,535 tiny blocks holds up the rest of its run, even if it's forged.
 - A wrong mixture with a right checksum is a fault to get past. It counts as progress until the file fails its digest, and the file is then solved from other mixtures.
+- `collect` with no recordings tries again to solve a file whose count is full, since an earlier release may have left it stuck. It saves only if that solves it.
 - A change to a file's name, contents or block size makes a new version. Each version is collected by itself, and none replaces another.
 - No count is shown for a version until it's announced, since nobody can yet tell which of its frames are redundant.
 - A mixture that isn't the announced block size is ignored. So is an announcement that doesn't hash to its version, or whose name is `.` or `..` or has a slash, a backslash or a control character.

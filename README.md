@@ -59,6 +59,13 @@ Mixtures that are heard without their own announcement can't be told apart. They
 of the file that's announced in the folder, and the run reports on that file. They can hold it up as
 any wrong mixtures can, but can't change it.
 
+### Wrong frames with right checksums
+
+Spare frames soon show which mixture is wrong, unless several have errors that cancel, as when the
+same bit is flipped in each. The file then needs an unbroken stretch of right mixtures, in the order
+first heard: a file's worth at the end, or two files' worth anywhere. So frequent errors that cancel
+may still hold a file up. Collecting just the good recordings into a new folder gets past that.
+
 ## The frames
 
 Numbers are big-endian.
@@ -110,7 +117,9 @@ Taking in a version's frames, unless they're refused:
 - If none of the version's frames is wrong, the file is solved as soon as it's been announced and no
   other blocks would give the same mixtures. It's then exactly the file that was sent.
 - Wrong frames can't spoil a file for good, whatever their errors. Once the count is full, the file is
-  solved if the mixtures that are kept after the last wrong one are enough by themselves.
+  solved if the mixtures that are kept after the last wrong one are enough by themselves. It's also
+  solved if the kept mixtures have an unbroken stretch of right ones that can be cut into two parts,
+  each enough by itself.
 - Duplicates leave the count as it was. So do mixtures that follow from the kept ones, as long as those
   don't contradict each other. On that condition, the count depends only on what the mixtures say
   about the file, and not on their order, their repeats or how they're split into passes.

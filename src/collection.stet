@@ -33,7 +33,17 @@ pub fn versions(folder: Path) -> List<Version> {
   io.list_names(folder).filter_map(name => Version.from_hex(try name.strip_suffix(progress_suffix)))
 }
 
-pub fn load(folder: Path, version: Version) -> Transfer {
+// Returns a version's progress, with no new frames. An earlier release may have kept mixtures that
+// only this one can solve the file from. Nothing is written unless that's so.
+pub fn revisit(folder: Path, version: Version) -> Transfer {
+  var progress = load(folder, version)
+  if progress.stage is not :solving(_) { return progress }
+
+  progress.hear([])
+  if progress.stage is :solved(_) { add(folder, version, []) } else { progress }
+}
+
+fn load(folder: Path, version: Version) -> Transfer {
   path = progress_path(folder, version)
   decode(io.read(path), version) else fail DamagedProgress { path: path.display() }
 }

@@ -160,7 +160,7 @@ fn collect_version(folder: Path, version: Version, heard: Heard) -> Report {
         exit_code: exit_trouble,
       }
     }
-    none => collection.load(folder, version)
+    none => collection.revisit(folder, version)
   }
 
   conclude(folder, progress)

@@ -141,15 +141,18 @@ spec fn Attempt.ends_with_enough(self, sent: Original) -> Bool {
   any first: Int { @has_enough_from(first, sent) }
 }
 
-// Whether a stretch of right mixtures can be cut into two parts that are each enough.
+// An unbroken stretch of the kept mixtures, cut into two parts. Only claims use this.
+type Stretch { first: Int, cut: Int, end: Int }
+
+spec fn Attempt.is_enough_twice(self, stretch: Stretch, sent: Original) -> Bool {
+  opaque
+
+  @has_enough_in(stretch.first, stretch.cut, sent)
+    and @has_enough_in(stretch.cut, stretch.end, sent)
+}
+
 spec fn Attempt.has_enough_twice(self, sent: Original) -> Bool {
-  any first: Int {
-    any cut: Int {
-      any end: Int {
-        @has_enough_in(first, cut, sent) and @has_enough_in(cut, end, sent)
-      }
-    }
-  }
+  any stretch: Stretch { @is_enough_twice(stretch, sent) }
 }
 
 // Whether the mixture could raise the count. A duplicate can't, and nor can one of the wrong size
@@ -419,18 +422,22 @@ fn Attempt.solve(self) -> SolvedFile? {
   }
 
   claim every sent: Original {
-    if @solver.needed() <= 0 and @ends_with_enough(sent) { result is not none }
+    if @solver.needed() <= 0 and (@ends_with_enough(sent) or @has_enough_twice(sent)) {
+      result is not none
+    }
   }
 
   proof solver.missing_rank_allows_two_files(@solver)
   if @solver.needed() > 0 { return none }
-  if @verified_solution() is some(file) { return file }
+  if verified_solution(@description, @solver) is some(file) { return file }
 
   // The blocks don't match the announced digest, so a mixture is wrong. Spare mixtures soon show
-  // which, but not if several errors cancel. Starting from the latest gets past those in the end.
+  // which, but not if several errors cancel. Getting past those takes a run of right ones,
+  // either at the end or, if it's twice as long, anywhere.
   if @latest_solution() is some(file) { return file }
   trusted = cross_check.confirmed(@mixtures.keys(), @solver.block_count, @solver.block_size)
-  Attempt.new(@description, trusted).verified_solution()
+  verified_solution(@description, Attempt.new(@description, trusted).solver)
+    else @stretch_solution()
 }
 
 // Solves the file from as few of the latest mixtures as it takes.
@@ -471,17 +478,64 @@ fn Attempt.latest_solution(self) -> SolvedFile? {
     latest_mixtures_settle_the_file(self, latest, from, first, sent)
   }
 
-  latest.verified_solution()
+  verified_solution(@description, latest.solver)
 }
 
-fn Attempt.verified_solution(self) -> SolvedFile? {
+// Cuts the mixtures into pieces, and tries each. A piece ends as soon as it settles every block or
+// contradicts itself. So if a stretch is enough twice over, the piece that runs into it ends within
+// its first part, and the next piece is all right.
+fn Attempt.stretch_solution(self) -> SolvedFile? {
   claim if result is some(file) { file.description == @description }
   claim every sent: Original {
-    if @solver.needed() <= 0 and @description == sent.description and @solver.allows(sent.blocks) {
+    if @solver.block_count > 0 and @has_enough_twice(sent) { result is not none }
+  }
+
+  kept = @mixtures.keys()
+  empty = Solver.new(@solver.block_count, @solver.block_size)
+  var piece = copy empty
+  spec var start = 0
+  for at, mixture in kept {
+    invariant 0 <= start <= at
+    invariant piece.block_count == empty.block_count and piece.block_size == empty.block_size
+    invariant piece.needed() > 0 or piece.block_count == 0
+    invariant @is_piece(piece, start, at)
+    invariant every sent: Original {
+      every stretch: Stretch {
+        if piece.block_count > 0 and @is_enough_twice(stretch, sent) { start <= stretch.cut }
+      }
+    }
+
+    proof pieces_stay_on_course(self, piece, start, at)
+    proof one_more_mixture(@description, kept, start, at)
+    outcome = piece.add(mixture.equation(piece.block_count))
+    if verified_solution(@description, piece) is some(file) { return file }
+
+    is_contradicted = outcome is :redundant(leftover) and leftover.any(byte => byte != 0)
+    if is_contradicted or piece.needed() <= 0 {
+      piece = copy empty
+      spec start = at + 1
+    }
+  }
+
+  prove every sent: Original {
+    every stretch: Stretch {
+      piece.block_count == 0 or not @is_enough_twice(stretch, sent)
+    }
+  } by {
+    piece_is_on_course(self, piece, start, kept.size, stretch, sent)
+  }
+
+  none
+}
+
+fn verified_solution(announced: Description, equations: Solver) -> SolvedFile? {
+  claim if result is some(file) { file.description == announced }
+  claim every sent: Original {
+    if equations.needed() <= 0 and announced == sent.description and equations.allows(sent.blocks) {
       result is some(file) and file.contents == sent.contents
     }
   }
 
-  contents = try @description.join(try @solver.solve())
-  SolvedFile { description: @description, contents }
+  contents = try announced.join(try equations.solve())
+  SolvedFile { description: announced, contents }
 }

@@ -64,3 +64,121 @@ proof fn latest_mixtures_settle_the_file(
     }
   }
 }
+
+// Whether the solver knows just what the mixtures from `from` to `to` say.
+spec fn Attempt.is_piece(self, piece: Solver, from: Int, to: Int) -> Bool {
+  0 <= from <= to <= @mixtures.size and every file: List<Block> {
+    piece.allows(file) == could_give(file, @description, @mixtures.keys()[from..to])
+  }
+}
+
+proof fn one_more_mixture(announced: Description, kept: [Mixture], from: Int, to: Int) {
+  require 0 <= from <= to < kept.size
+
+  claim every file: List<Block> {
+    could_give(file, announced, kept[from..to + 1])
+      == (could_give(file, announced, kept[from..to]) and kept[to].is_true_of(announced, file))
+  }
+
+  prove kept[from..to + 1] == kept[from..to] + [kept[to]]
+}
+
+proof fn could_give_part(
+  file: [Block],
+  announced: Description,
+  kept: [Mixture],
+  from: Int,
+  first: Int,
+  end: Int,
+  to: Int,
+) {
+  claim if 0 <= from <= first <= end <= to <= kept.size
+      and could_give(file, announced, kept[from..to]) {
+    could_give(file, announced, kept[first..end])
+  }
+
+  if 0 <= from <= first <= end <= to <= kept.size {
+    prove every at in first..end { kept[at] == kept[from..to][at - from] }
+  }
+}
+
+proof fn enough_mixtures_settle_a_piece(
+  whole: Attempt,
+  piece: Solver,
+  from: Int,
+  to: Int,
+  first: Int,
+  end: Int,
+  sent: Original,
+) {
+  require whole.is_piece(piece, from, to)
+
+  claim if whole.has_enough_in(first, end, sent) and from <= first and end <= to {
+    piece.needed() <= 0
+  }
+
+  if whole.has_enough_in(first, end, sent) and from <= first and end <= to {
+    solver.missing_rank_allows_two_files(piece)
+    prove every file: List<Block> {
+      if piece.allows(file) { file == sent.blocks }
+    } by {
+      could_give_part(file, whole.description, whole.mixtures.keys(), from, first, end, to)
+    }
+  }
+}
+
+// A piece that starts by a stretch's cut, and doesn't yet settle the file, has a mixture after it.
+// If it has reached the cut, then it's all right, and so is that mixture.
+spec fn Attempt.is_on_course(
+  self,
+  piece: Solver,
+  from: Int,
+  to: Int,
+  stretch: Stretch,
+  sent: Original,
+) -> Bool {
+  opaque
+
+  if piece.needed() > 0 and from <= stretch.cut and @is_enough_twice(stretch, sent) {
+    0 <= to < @mixtures.size
+      and @description == sent.description
+      and if to >= stretch.cut {
+        piece.allows(sent.blocks) and @mixtures.keys()[to].is_true_of(@description, sent.blocks)
+      }
+  }
+}
+
+proof fn piece_is_on_course(
+  whole: Attempt,
+  piece: Solver,
+  from: Int,
+  to: Int,
+  stretch: Stretch,
+  sent: Original,
+) {
+  require whole.is_piece(piece, from, to)
+
+  claim whole.is_on_course(piece, from, to, stretch, sent)
+
+  Stretch { first, cut, end } = stretch
+  enough_mixtures_settle_a_piece(whole, piece, from, to, first, cut, sent)
+  enough_mixtures_settle_a_piece(whole, piece, from, to, cut, end, sent)
+  if piece.needed() > 0 and from <= cut <= to and whole.is_enough_twice(stretch, sent) {
+    kept = whole.mixtures.keys()
+    prove first < from and to < end
+    prove kept[first..end] == kept[first..cut] + kept[cut..end]
+    prove could_give(sent.blocks, whole.description, kept[first..end])
+    could_give_part(sent.blocks, whole.description, kept, first, from, to + 1, end)
+    one_more_mixture(whole.description, kept, from, to)
+  }
+}
+
+proof fn pieces_stay_on_course(whole: Attempt, piece: Solver, from: Int, to: Int) {
+  require whole.is_piece(piece, from, to)
+
+  claim every sent: Original {
+    every stretch: Stretch { whole.is_on_course(piece, from, to, stretch, sent) }
+  } by {
+    piece_is_on_course(whole, piece, from, to, stretch, sent)
+  }
+}
