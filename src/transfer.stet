@@ -495,8 +495,6 @@ fn Attempt.stretch_solution(self) -> SolvedFile? {
   var piece = copy empty
   spec var start = 0
   for at, mixture in kept {
-    invariant 0 <= start <= at
-    invariant piece.block_count == empty.block_count and piece.block_size == empty.block_size
     invariant piece.needed() > 0 or piece.block_count == 0
     invariant @is_piece(piece, start, at)
     invariant every sent: Original {
@@ -506,7 +504,6 @@ fn Attempt.stretch_solution(self) -> SolvedFile? {
     }
 
     proof pieces_stay_on_course(self, piece, start, at)
-    proof one_more_mixture(@description, kept, start, at)
     outcome = piece.add(mixture.equation(piece.block_count))
     if verified_solution(@description, piece) is some(file) { return file }
 

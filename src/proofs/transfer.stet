@@ -79,8 +79,6 @@ proof fn one_more_mixture(announced: Description, kept: [Mixture], from: Int, to
     could_give(file, announced, kept[from..to + 1])
       == (could_give(file, announced, kept[from..to]) and kept[to].is_true_of(announced, file))
   }
-
-  prove kept[from..to + 1] == kept[from..to] + [kept[to]]
 }
 
 proof fn could_give_part(
@@ -95,10 +93,6 @@ proof fn could_give_part(
   claim if 0 <= from <= first <= end <= to <= kept.size
       and could_give(file, announced, kept[from..to]) {
     could_give(file, announced, kept[first..end])
-  }
-
-  if 0 <= from <= first <= end <= to <= kept.size {
-    prove every at in first..end { kept[at] == kept[from..to][at - from] }
   }
 }
 
@@ -119,11 +113,6 @@ proof fn enough_mixtures_settle_a_piece(
 
   if whole.has_enough_in(first, end, sent) and from <= first and end <= to {
     solver.missing_rank_allows_two_files(piece)
-    prove every file: List<Block> {
-      if piece.allows(file) { file == sent.blocks }
-    } by {
-      could_give_part(file, whole.description, whole.mixtures.keys(), from, first, end, to)
-    }
   }
 }
 
