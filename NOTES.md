@@ -19,7 +19,7 @@ None.
 - Nothing is signed. Anyone can announce a file of their own, and it's collected as one more version. Forged mixtures can hold up a real file, though they can't change it.
 - `collect` takes as many blocks as the format allows, whatever that costs. A file of 65,535 tiny blocks holds up the rest of its run, even if it's forged.
 - A wrong mixture with a right checksum is a fault to get past. It counts as progress until the file fails its digest, and the file is then solved from other mixtures.
-- `collect` with no recordings tries again to solve a file whose count is full, since an earlier release may have left it stuck. It saves only if that solves it.
+- `collect` with no recordings looks for rule 2's stretch in a file that's held up by wrong frames, since an earlier release may have left it stuck. That takes about as long as solving the file, and it saves only if it finds one.
 - A change to a file's name, contents or block size makes a new version. Each version is collected by itself, and none replaces another.
 - No count is shown for a version until it's announced, since nobody can yet tell which of its frames are redundant.
 - A mixture that isn't the announced block size is ignored. So is an announcement that doesn't hash to its version, or whose name is `.` or `..` or has a slash, a backslash or a control character.

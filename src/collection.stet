@@ -36,11 +36,8 @@ pub fn versions(folder: Path) -> List<Version> {
 // Returns a version's progress, with no new frames. An earlier release may have kept mixtures that
 // only this one can solve the file from. Nothing is written unless that's so.
 pub fn revisit(folder: Path, version: Version) -> Transfer {
-  var progress = load(folder, version)
-  if progress.stage is not :solving(_) { return progress }
-
-  progress.hear([])
-  if progress.stage is :solved(_) { add(folder, version, []) } else { progress }
+  progress = load(folder, version)
+  if progress.can_solve_from_stretch() { add(folder, version, []) } else { progress }
 }
 
 fn load(folder: Path, version: Version) -> Transfer {

@@ -358,6 +358,22 @@ pub fn Transfer.hear(edit self, frames: [Frame]) {
   if @stage is :solving(attempt) and attempt.solve() is some(file) { @stage = :solved(file) }
 }
 
+// Whether the file is unsolved although a stretch of its mixtures would solve it. That's only so of
+// progress that an earlier release saved.
+pub fn Transfer.can_solve_from_stretch(self) -> Bool {
+  claim every sent: Original {
+    if @stage is :solving(attempt)
+        and attempt.solver.block_count > 0
+        and attempt.solver.needed() <= 0
+        and attempt.has_enough_twice(sent) {
+      result
+    }
+  }
+
+  :solving(attempt) = @stage else return false
+  attempt.solver.needed() <= 0 and attempt.stretch_solution() is not none
+}
+
 fn Stage.hear(edit self, heard: Frame) {
   claim if old self is :solving(before) {
     self is :solving(after)
@@ -432,7 +448,7 @@ fn Attempt.solve(self) -> SolvedFile? {
   if verified_solution(@description, @solver) is some(file) { return file }
 
   // The blocks don't match the announced digest, so a mixture is wrong. Spare mixtures soon show
-  // which, but not if several errors cancel. Getting past those takes a run of right ones,
+  // which, but not if several errors cancel. Getting past those takes a stretch of right ones,
   // either at the end or, if it's twice as long, anywhere.
   if @latest_solution() is some(file) { return file }
   trusted = cross_check.confirmed(@mixtures.keys(), @solver.block_count, @solver.block_size)
