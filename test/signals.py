@@ -134,6 +134,13 @@ def check_signal_before_live_pass(folder, recordings, stop):
         assert process.wait(60) == -stop, (folder, process.returncode)
 
 
+def check_slow_finish(folder):
+    process, pipe = start_stuck(folder, ["-", "stuck"])
+    with pipe:
+        time.sleep(6)  # The runtime's usual limit on work after a signal is 5 seconds.
+    expect_first_pass_kept(process, folder)
+
+
 def check_second_ctrl_c(folder):
     process, pipe = start_stuck(folder, ["-", "stuck"])
     with pipe:
@@ -155,4 +162,5 @@ for number in range(20):
 check_open_pipe("background", SIGINT, ignored=SIGINT)  # A script's `&` starts it like this.
 check_reader_ends_too("reader")
 check_hang_up("hang-up")
+check_slow_finish("slow")
 check_second_ctrl_c("second")
