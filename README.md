@@ -107,9 +107,10 @@ Finding frames:
 - The frames that are found add up to at most twice the size of the recording.
 
 Telling files apart:
-- A run that hears a file's announcement reports on no other file of that version.
-- A version's frames are refused just if they and its progress hold two different announcements. The
-  progress then stays as it was.
+- If a version's frames have a file's announcement, the progress that's then reported on is that
+  file's.
+- Taking in a version's frames is refused just if they and its progress hold two different
+  announcements. The progress then stays as it was.
 
 Taking in a version's frames, unless they're refused:
 - No mixture that's marked with another version is kept. Every one of the right size is kept until the
