@@ -11,11 +11,16 @@ None.
 5. Frames from different versions of a file are never mixed. If two files are announced under one version, the run keeps none of that version's frames. README.md gives the limit, for mixtures that come without their own announcement.
 6. Progress that I've saved is never lost, whether to a crash, a second run at the same time or a damaged recording. It still opens and counts in a later release.
 7. Nothing that I hear can write outside my collection's folder, or replace a file of mine.
-8. Stopping a live pass with one SIGINT, SIGTERM or SIGHUP keeps every whole frame that `collect` had read.
+8. Stopping a live pass with one SIGINT, SIGTERM or SIGHUP keeps every whole frame that `collect` had read, even in a packet or line that's cut short.
+9. Whatever `encode` writes in a format, reading it in that format gives back exactly those frames, whatever the file holds.
+10. A frame counts the same in every format, so hearing it again in another never raises my progress.
+11. In a given format, damage inside one packet or line never costs me a frame in another.
 
 ## Other rules
 - The frame format in README.md stays as it is, with its 8-byte version.
-- A recording is raw bytes, in which frames may be damaged, cut short or surrounded by noise.
+- A recording is raw bytes, KISS or hex, whatever it's named. In each, frames may be damaged, cut short or surrounded by noise.
+- Without `--format`, each recording is read in the one format whose valid frames add up to the most bytes, with ties going to raw and then to KISS. So one with no valid frames is counted as raw, and so is undamaged KISS that needed no escapes.
+- A KISS packet's first byte is searched with the rest, and a modem command's frames count like any others.
 - Nothing is signed. Anyone can announce a file of their own, and it's collected as one more version. Forged mixtures can hold up a real file, though they can't change it.
 - `collect` takes as many blocks as the format allows, whatever that costs. A file of 65,535 tiny blocks holds up the rest of its run, even if it's forged.
 - A wrong mixture with a right checksum is a fault to get past. It counts as progress until the file fails its digest, and the file is then solved from other mixtures.
@@ -24,7 +29,7 @@ None.
 - No count is shown for a version until it's announced, since nobody can yet tell which of its frames are redundant.
 - A mixture that isn't the announced block size is ignored. So is an announcement that doesn't hash to its version, or whose name is `.` or `..` or has a slash, a backslash or a control character.
 - An announcement's seed is written as 0, and ignored when it's read.
-- A frame that's split between two recordings is lost. One that lies wholly inside another valid frame is taken for that frame's data, and one that starts inside two others is skipped. Two frames that only overlap are both heard.
+- A frame that's split between two recordings, packets or lines is lost. One that lies wholly inside another valid frame is taken for that frame's data, and one that starts inside two others is skipped. Two frames that only overlap are both heard, except in an undamaged stream, which is an announcement and then nothing but valid frames, end to end. For rule 9, that gives just those frames.
 - If any recording can't be read, the run exits with 2. It saves nothing, unless a signal has stopped its live pass: rule 8 then comes first, and the recordings that could be read are collected.
 - A recording with no valid frames isn't an error, and exits with 1.
 - Once a run has begun to read standard input, one signal doesn't end it, even after the input has ended. A second Ctrl-C does. Such a run exits with 2 if the reader of its report has gone. Any other run is ended by a signal or a closed pipe as usual. Under `nohup`, SIGHUP is ignored.
