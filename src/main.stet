@@ -6,7 +6,8 @@ import system
 import ./collection { is_below }
 import ./description { BlockSize, Name, TooManyBlocks, Version, max_block_size }
 import ./encoder { Encoder, Interval, Schedule, seed_count }
-import ./frame { Frame, scan }
+import ./formats { Format }
+import ./frame { Frame }
 import ./live_pass { LivePass, with_live_pass }
 import ./transfer { SolvedFile, Transfer, VersionClash }
 
@@ -28,15 +29,21 @@ data EncodeOptions {
   block_size: BlockSize = 232,    // the bytes in a block, to which a frame adds 23
   announce_every: Interval = 16,  // how many mixtures follow each announcement
   name: Name?,                    // the name to announce (default: the file's own)
+  format: Format = :raw,          // how to write the frames
 }
 
 data CollectOptions {
-  into: cli.File,  // the folder that keeps the progress and the solved files
+  into: cli.File,         // the folder that keeps the progress and the solved files
+  format: Format = :raw,  // how to read every recording
 }
 
 Command is cli.Cli
-EncodeOptions is cli.Cli { out as "-o --out STREAM", frames as "-n --frames" }
-CollectOptions is cli.Cli { into as "--into FOLDER" }
+
+EncodeOptions is cli.Cli {
+  out as "-o --out STREAM", frames as "-n --frames", format as "--format"
+}
+
+CollectOptions is cli.Cli { into as "--into FOLDER", format as "--format" }
 
 // The frames in a run's recordings.
 type Heard = Map<Version, List<Frame>>
@@ -79,7 +86,7 @@ fn encode(file: Path, options: EncodeOptions) -> u8 {
   }
 
   schedule = Schedule { first_seed, mixture_count, announce_every: options.announce_every }
-  io.save_or_print(out, add => source.broadcast(schedule, sent => add(sent.to_bytes())))
+  io.save_or_print(out, add => source.broadcast(schedule, sent => add(options.format.write(sent))))
 
   blocks = source.description.block_count().with_noun("block", "blocks")
   mixtures = mixture_count.with_noun("mixture", "mixtures")
@@ -92,20 +99,18 @@ fn encode(file: Path, options: EncodeOptions) -> u8 {
 }
 
 // Lists the frames that a recording has under their versions.
-fn take_in(edit heard: Heard, name: Str, recording: [u8]) {
-  claim every scan returned reception {
-    every found in reception.frames { is_listed(heard, found) }
+fn take_in(edit heard: Heard, name: Str, recording: [u8], format: Format) {
+  claim every Format.read returned reading {
+    every found in reading.frames { is_listed(heard, found) }
   }
 
   claim every earlier: Frame {
     if is_listed(old heard, earlier) { is_listed(heard, earlier) }
   }
 
-  reception = scan(recording)
-  frames = reception.frames.size.with_noun("valid frame", "valid frames")
-  skipped = reception.skipped_bytes.with_noun("byte", "bytes")
-  io.print_error("{name}: {frames}, {skipped} skipped")
-  for found in take reception.frames { heard.get_or_insert(found.version(), []).push(found) }
+  reading = format.read(recording)
+  io.print_error("{name}: {reading.counts()}")
+  for found in take reading.frames { heard.get_or_insert(found.version(), []).push(found) }
 }
 
 spec fn is_listed(heard: Heard, found: Frame) -> Bool {
@@ -166,7 +171,7 @@ fn collect_version(folder: Path, version: Version, heard: Heard) -> Report {
   conclude(folder, progress)
 }
 
-fn collect(recordings: [cli.FileOrDash], folder: Path) -> u8 {
+fn collect(recordings: [cli.FileOrDash], format: Format, folder: Path) -> u8 {
   // Nothing is made but the folder, and VERSION.progress, VERSION/ and VERSION/NAME in it. Only
   // progress is ever replaced, and only a file that has its announced digest is written out.
   claim never uses files except [files.read, io.make_folders, io.update, io.save_new]
@@ -187,20 +192,20 @@ fn collect(recordings: [cli.FileOrDash], folder: Path) -> u8 {
 
   // Every frame that's found is listed under its own version.
   claim before save_and_report(_, listed, _) {
-    every scan returned reception {
-      every found in reception.frames { is_listed(listed, found) }
+    every Format.read returned reading {
+      every found in reading.frames { is_listed(listed, found) }
     }
   }
 
   var heard: Heard = Map()
   for at, recording in recordings {
     path = recording.path() else return with_live_pass((edit pass) => {
-      collect_live(edit pass, recordings[at..], edit heard, folder) catch e {
+      collect_live(edit pass, recordings[at..], format, edit heard, folder) catch e {
         io.report(exit_trouble, "satpass: {e}")
       }
     })
 
-    take_in(edit heard, recording.text(), io.reader(path).read_all())
+    take_in(edit heard, recording.text(), io.reader(path).read_all(), format)
   }
 
   versions = if recordings.is_empty() { collection.versions(folder) } else { heard.keys() }
@@ -211,6 +216,7 @@ fn collect(recordings: [cli.FileOrDash], folder: Path) -> u8 {
 fn collect_live(
   edit pass: LivePass,
   recordings: [cli.FileOrDash],
+  format: Format,
   edit heard: Heard,
   folder: Path,
 ) -> u8 {
@@ -225,7 +231,7 @@ fn collect_live(
       continue
     }
 
-    take_in(edit heard, recording.text(), contents)
+    take_in(edit heard, recording.text(), contents, format)
   }
 
   max(exit_code, save_and_report(heard.keys(), heard, folder))
@@ -257,7 +263,7 @@ fn save_and_report(versions: [Version], heard: Heard, folder: Path) -> u8 {
 fn run(command: Command) -> u8 {
   match command {
     :encode(file, options) => encode(file.path(), options)
-    :collect(recordings, options) => collect(recordings, options.into.path())
+    :collect(recordings, options) => collect(recordings, options.format, options.into.path())
   }
 }
 

@@ -5,6 +5,7 @@ import server/scenarios {
 }
 import tasks
 import unix
+import ./frame { scan }
 
 const log_version = "c210e8944674e174"
 const log_text = "battery 7.9 V, panel 41 C, all is well\n"
@@ -544,5 +545,54 @@ test "progress that an earlier release couldn't solve needs no new frames" with 
     expect run_command("collect --into d {each("", "announcement")}").stdout == solved_line
     expect read_file(solved_path) == log_text
     expect bytes_of(progress_path) == solved_progress
+  })
+}
+
+// Records a pass as `record` does, in a format.
+fn record_in(format: Format, path: Str, first_seed: Int, count: Int) {
+  arguments = "-o {path} --block-size 8 --first-seed {first_seed} -n {count}"
+  expect run_command("encode log.txt {arguments} --format {format.name}").exit_code == 0
+}
+
+test "the report, the exit code and the progress are the same in every format" with scenarios {
+  format = each(Format.all)
+  count = each(0, 2, 30)
+  with_tool(() => {
+    record("plain", 0, count)
+    expected = run_command("collect --into d plain")
+    saved = bytes_of(progress_path)
+    main_host().edit_disk(disk => disk.files.retain((path, _) => not path.starts_with("d/")))
+
+    record_in(format, "pass", 0, count)
+    expect format.read(bytes_of("pass")).frames == frames_in("plain")
+
+    outcome = run_command("collect --into d --format {format.name} pass")
+    expect (outcome.exit_code, outcome.stdout) == (expected.exit_code, expected.stdout)
+    expect bytes_of(progress_path) == saved
+  })
+}
+
+test "hearing frames again in another format changes nothing" with scenarios {
+  first = each(Format.all)
+  second = each(Format.all)
+  with_tool(() => {
+    record_in(first, "first", 0, 2)
+    record_in(second, "second", 0, 2)
+    expect run_command("collect --into d --format {first.name} first").stdout == progress_line(2)
+
+    saved = bytes_of(progress_path)
+    expect run_command("collect --into d --format {second.name} second").stdout == progress_line(2)
+    expect bytes_of(progress_path) == saved
+  })
+}
+
+test "an unknown format is refused, and nothing is written" with scenarios {
+  command = each("encode log.txt -o a", "collect --into d pass")
+  value = each("base64", "KISS", "ki", "''")
+  with_tool(() => {
+    record("pass", 0, 2)
+    outcome = run_command("{command} --format {value}")
+    expect outcome.exit_code == 2 and outcome.stdout == "" and outcome.stderr.contains("--format")
+    expect read_file_bytes("a") is none and read_file_bytes(progress_path) is none
   })
 }

@@ -1,0 +1,53 @@
+// The formats in which frames are written and recorded. README.md describes each.
+import ./frame { Frame, scan }
+import ./kiss
+
+pub type Format = raw | kiss
+
+// What a recording gives in one format. What's skipped is bytes or packets, as the format has it.
+pub data Reading { format: Format, frames: List<Frame>, skipped: Size }
+
+pub fn Format.write(self, sent: Frame) -> List<u8> {
+  match self {
+    :raw => sent.to_bytes()
+    :kiss => kiss.write(sent.to_bytes())
+  }
+}
+
+pub fn Format.read(self, recording: [u8]) -> Reading {
+  (frames, skipped) = match self {
+    :raw => {
+      reception = scan(recording)
+      (take reception.frames, reception.skipped_bytes)
+    }
+    :kiss => read_parts(recording, kiss.separator, kiss.find_frames, kiss.is_data)
+  }
+
+  Reading { format: self, frames, skipped }
+}
+
+// Searches each part by itself. Returns the frames, and how many parts should have had one but
+// didn't.
+fn read_parts(
+  recording: [u8],
+  separator: u8,
+  find_frames: fn([u8]) -> List<Frame>,
+  is_data: fn([u8]) -> Bool,
+) -> (List<Frame>, Size) {
+  var frames = List<Frame>(), skipped = 0
+  for part in recording.split(separator) {
+    found = find_frames(part)
+    if found.is_empty() and is_data(part) { skipped += 1 }
+    frames.append(found)
+  }
+
+  (frames, skipped)
+}
+
+pub fn Reading.counts(self) -> Text {
+  frames = @frames.size.with_noun("valid frame", "valid frames")
+  match @format {
+    :raw => "{frames}, {@skipped.with_noun("byte", "bytes")} skipped"
+    :kiss => "{frames} in KISS, {@skipped.with_noun("packet", "packets")} skipped"
+  }
+}
