@@ -1,16 +1,18 @@
 // The formats in which frames are written and recorded. README.md describes each.
 import ./frame { Frame, scan }
+import ./hex
 import ./kiss
 
-pub type Format = raw | kiss
+pub type Format = raw | kiss | hex
 
-// What a recording gives in one format. What's skipped is bytes or packets, as the format has it.
+// What a recording gives in one format. It skips bytes, packets or lines, as the format has.
 pub data Reading { format: Format, frames: List<Frame>, skipped: Size }
 
 pub fn Format.write(self, sent: Frame) -> List<u8> {
   match self {
     :raw => sent.to_bytes()
     :kiss => kiss.write(sent.to_bytes())
+    :hex => hex.write(sent.to_bytes())
   }
 }
 
@@ -21,13 +23,14 @@ pub fn Format.read(self, recording: [u8]) -> Reading {
       (take reception.frames, reception.skipped_bytes)
     }
     :kiss => read_parts(recording, kiss.separator, kiss.find_frames, kiss.is_data)
+    :hex => read_parts(recording, hex.separator, hex.find_frames, hex.is_data)
   }
 
   Reading { format: self, frames, skipped }
 }
 
-// Searches each part by itself. Returns the frames, and how many parts should have had one but
-// didn't.
+// Searches each packet or line by itself. Returns the frames, and how many parts had data but gave
+// no frame.
 fn read_parts(
   recording: [u8],
   separator: u8,
@@ -49,5 +52,6 @@ pub fn Reading.counts(self) -> Text {
   match @format {
     :raw => "{frames}, {@skipped.with_noun("byte", "bytes")} skipped"
     :kiss => "{frames} in KISS, {@skipped.with_noun("packet", "packets")} skipped"
+    :hex => "{frames} in hex, {@skipped.with_noun("line", "lines")} skipped"
   }
 }

@@ -1,7 +1,7 @@
 import ./description { Version }
 import ./frame { Mixture }
 
-// Its payload has all that KISS treats specially.
+// Its payload has both separators, and all of KISS's escapes.
 fn mixture(seed: u32) -> Frame {
   :mixture(Version(1), Mixture { seed, payload: [0xc0, 0xdb, 0xdc, 0xdb, 0xdd, '\n'] })
 }
@@ -43,18 +43,28 @@ test "every KISS packet is searched, even a command or one with no separator at 
     == Reading { format: :kiss, frames: [1, 2, 3, 4].map(seed => mixture(u32(seed))), skipped: 0 }
 }
 
+test "a KISS packet that ends in an escape doesn't swallow the separator" {
+  recording = concat([[0, 0xdb, 0xc0], escaped(1)])
+  expect Format.kiss.read(recording) == Reading { format: :kiss, frames: [mixture(1)], skipped: 1 }
+}
+
 test "no frame spans two KISS packets, and only data packets count as skipped" {
   whole = escaped(1)
   recording = concat([[0xc0, 0xc0, 0], whole[..9], [0xc0], whole[9..], [0xc0, 1, 30, 0xc0]])
   expect Format.kiss.read(recording) == Reading { format: :kiss, frames: [], skipped: 2 }
 }
 
-test "damage in one packet costs no frame in another" (damage: List<u8>, ending: Bool) {
-  format = Format.kiss
-  var damaged = format.write(mixture(2))
-  damaged.truncate(each(0..damaged.size))
-  if ending { damaged.push(0xdb) }
-  recording = concat([format.write(mixture(1)), damaged, damage, format.write(mixture(3))])
+test "no frame spans two lines of hex, and blank lines don't count as skipped" {
+  whole = Format.hex.write(mixture(1))
+  recording = concat([whole[..20], "\n", whole[20..], " \t\r\n\nheading\r\n", whole])
+  expect Format.hex.read(recording) == Reading { format: :hex, frames: [mixture(1)], skipped: 3 }
+}
+
+test "damage in one packet or line costs no frame in another" (damage: List<u8>) {
+  format = each(Format.kiss, Format.hex)
+  whole = format.write(mixture(2))
+  damaged = concat([whole[..each(0..whole.size)], damage, whole.last_items(1)])
+  recording = concat([format.write(mixture(1)), damaged, format.write(mixture(3))])
   frames = format.read(recording).frames
   expect frames.first() == mixture(1) and frames.last() == mixture(3)
 }
@@ -78,4 +88,8 @@ test "the counts name the format, and what it skips" {
     == "1 valid frame in KISS, 1 packet skipped"
   expect Reading { format: :kiss, frames: many, skipped: 2000 }.counts()
     == "1,000 valid frames in KISS, 2,000 packets skipped"
+  expect Reading { format: :hex, frames: one, skipped: 1 }.counts()
+    == "1 valid frame in hex, 1 line skipped"
+  expect Reading { format: :hex, frames: many, skipped: 0 }.counts()
+    == "1,000 valid frames in hex, 0 lines skipped"
 }
