@@ -47,6 +47,21 @@ fn read_parts(
   (frames, skipped)
 }
 
+// Reads a recording in the given format, or else in the one whose frames add up to the most bytes.
+pub fn read_recording(recording: [u8], given: Format?) -> Reading {
+  if given is some(format) { return format.read(recording) }
+
+  var best = Format.raw.read(recording)
+  for format in [Format.kiss, Format.hex] {
+    reading = format.read(recording)
+    if reading.frame_bytes() > best.frame_bytes() { best = reading }
+  }
+
+  best
+}
+
+fn Reading.frame_bytes(self) -> Int { @frames.sum(found => found.raw_size()) }
+
 pub fn Reading.counts(self) -> Text {
   frames = @frames.size.with_noun("valid frame", "valid frames")
   match @format {

@@ -79,6 +79,40 @@ test "a recording that's cut short gives its whole frames" {
     == if is_whole { [mixture(1), mixture(2)][..] } else { [mixture(1)][..] }
 }
 
+fn guess(recording: [u8]) -> Format { read_recording(recording, none).format }
+
+// A frame of this raw size, in which KISS has to escape a byte.
+fn sized(size: Size) -> Frame {
+  :mixture(Version(0xc0), Mixture { seed: 0, payload: List.filled(size - 23, u8(1)) })
+}
+
+test "a recording is read in the format whose frames have the most bytes, repeats included" {
+  winner = each(Format.all)
+  loser = each(Format.all.filter(format => format != winner))
+  small = stream(loser, [sized(30), sized(30)])
+  expect guess(small + stream(winner, [sized(61)])) == winner
+  expect guess(stream(loser, [sized(89)]) + stream(winner, List.filled(3, sized(30)))) == winner
+}
+
+test "a tie goes to raw, and then to KISS" {
+  (winner, loser) =
+    each((Format.raw, Format.kiss), (Format.raw, Format.hex), (Format.kiss, Format.hex))
+  expect guess(stream(winner, [sized(60)]) + stream(loser, [sized(30), sized(30)])) == winner
+  expect guess(stream(loser, [sized(60)]) + stream(winner, [sized(30), sized(30)])) == winner
+  expect guess(each("", "no frames\n")) == :raw
+}
+
+test "a stream is read as itself, even if its file is a stream in another format" {
+  format = each(Format.all)
+  inner = stream(each(Format.all), List.filled_by(50, seed => mixture(u32(seed))))
+  outer = Frame.mixture(Version(2), Mixture { seed: 0, payload: inner })
+  expect read_recording(format.write(outer), none).frames == [outer]
+}
+
+test "a format that's given overrules the guess" {
+  expect read_recording(Format.hex.write(mixture(1)), some(:kiss)).frames == []
+}
+
 test "the counts name the format, and what it skips" {
   one: List<Frame> = [mixture(1)]
   many = List.filled(1000, mixture(1))

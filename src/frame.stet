@@ -65,7 +65,7 @@ spec fn fields(kind: u8, version: Version, seed: u32, payload: [u8]) -> [u8] {
   checked + big_endian_bytes(crc.crc32_of(0, checked), 4)
 }
 
-spec fn Frame.size(self) -> Int {
+pub spec fn Frame.size(self) -> Int {
   match self {
     :announcement(description) => 23 + description.layout().size
     :mixture(_, mixture) => 23 + mixture.payload.size
@@ -119,6 +119,15 @@ pub fn Frame.to_bytes(self) -> List<u8> {
   match self {
     :announcement(description) => framed(announcement_kind, @version(), 0, description.to_bytes())
     :mixture(version, mixture) => framed(mixture_kind, version, mixture.seed, mixture.payload)
+  }
+}
+
+pub fn Frame.raw_size(self) -> Size {
+  claim result == @size()
+
+  header_size + checksum_size + match self {
+    :announcement(description) => description.to_bytes().size
+    :mixture(_, mixture) => mixture.payload.size
   }
 }
 

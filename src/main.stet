@@ -6,7 +6,7 @@ import system
 import ./collection { is_below }
 import ./description { BlockSize, Name, TooManyBlocks, Version, max_block_size }
 import ./encoder { Encoder, Interval, Schedule, seed_count }
-import ./formats { Format }
+import ./formats { Format, read_recording }
 import ./frame { Frame }
 import ./live_pass { LivePass, with_live_pass }
 import ./transfer { SolvedFile, Transfer, VersionClash }
@@ -33,8 +33,8 @@ data EncodeOptions {
 }
 
 data CollectOptions {
-  into: cli.File,         // the folder that keeps the progress and the solved files
-  format: Format = :raw,  // how to read every recording
+  into: cli.File,   // the folder that keeps the progress and the solved files
+  format: Format?,  // how to read every recording (default: guess for each)
 }
 
 Command is cli.Cli
@@ -99,8 +99,8 @@ fn encode(file: Path, options: EncodeOptions) -> u8 {
 }
 
 // Lists the frames that a recording has under their versions.
-fn take_in(edit heard: Heard, name: Str, recording: [u8], format: Format) {
-  claim every Format.read returned reading {
+fn take_in(edit heard: Heard, name: Str, recording: [u8], format: Format?) {
+  claim every read_recording returned reading {
     every found in reading.frames { is_listed(heard, found) }
   }
 
@@ -108,7 +108,7 @@ fn take_in(edit heard: Heard, name: Str, recording: [u8], format: Format) {
     if is_listed(old heard, earlier) { is_listed(heard, earlier) }
   }
 
-  reading = format.read(recording)
+  reading = read_recording(recording, format)
   io.print_error("{name}: {reading.counts()}")
   for found in take reading.frames { heard.get_or_insert(found.version(), []).push(found) }
 }
@@ -171,7 +171,7 @@ fn collect_version(folder: Path, version: Version, heard: Heard) -> Report {
   conclude(folder, progress)
 }
 
-fn collect(recordings: [cli.FileOrDash], format: Format, folder: Path) -> u8 {
+fn collect(recordings: [cli.FileOrDash], format: Format?, folder: Path) -> u8 {
   // Nothing is made but the folder, and VERSION.progress, VERSION/ and VERSION/NAME in it. Only
   // progress is ever replaced, and only a file that has its announced digest is written out.
   claim never uses files except [files.read, io.make_folders, io.update, io.save_new]
@@ -192,7 +192,7 @@ fn collect(recordings: [cli.FileOrDash], format: Format, folder: Path) -> u8 {
 
   // Every frame that's found is listed under its own version.
   claim before save_and_report(_, listed, _) {
-    every Format.read returned reading {
+    every read_recording returned reading {
       every found in reading.frames { is_listed(listed, found) }
     }
   }
@@ -216,7 +216,7 @@ fn collect(recordings: [cli.FileOrDash], format: Format, folder: Path) -> u8 {
 fn collect_live(
   edit pass: LivePass,
   recordings: [cli.FileOrDash],
-  format: Format,
+  format: Format?,
   edit heard: Heard,
   folder: Path,
 ) -> u8 {

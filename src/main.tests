@@ -566,7 +566,7 @@ test "the report, the exit code and the progress are the same in every format" w
     record_in(format, "pass", 0, count)
     expect format.read(bytes_of("pass")).frames == frames_in("plain")
 
-    outcome = run_command("collect --into d --format {format.name} pass")
+    outcome = run_command("collect --into d pass {each("", "--format {format.name}")}")
     expect (outcome.exit_code, outcome.stdout) == (expected.exit_code, expected.stdout)
     expect bytes_of(progress_path) == saved
   })
@@ -594,5 +594,110 @@ test "an unknown format is refused, and nothing is written" with scenarios {
     outcome = run_command("{command} --format {value}")
     expect outcome.exit_code == 2 and outcome.stdout == "" and outcome.stderr.contains("--format")
     expect read_file_bytes("a") is none and read_file_bytes(progress_path) is none
+  })
+}
+
+const note_version = "b61d541527203600"
+
+const note_announcement = "1ACFFC1D41B61D54152720360000000000002E0000001100042DC71C2B35F9232872FE2A"
+  + "67C37D109EB7998AB215CC7A1489A5B480002CFE756E6F74652E7478745A5D2BEC"
+
+const station_log = "time|frame|station\r\n"
+  + "2027-01-07 10:15:02|86A240404040E09C60868298986103F0"
+  + "1ACFFC1D4DB61D5415272036000000000600046F206672DBA2B6A8|N0CALL\r\n"
+  + "\r\n"
+  + "RX 5 1a cf fc 1d 4d b6 1d 54 15 27 20 36 00 00 00 00 15 00 04 68 28 2a 71 db 95 08 49\r\n"
+  + "2027-01-07 10:15:04|86A240404040E09C60868298986103F0"
+  + "1ACFFC1D4DB61D54152720360000000007000462292A71446965CA|N0CALL\r\n"
+  + "1ACFFC1D4DB61D541527\n"
+  + "2036000000000800040A4D461D8FE3CADC\n"
+
+fn note_line(rank: Int) -> Text {
+  "{note_version} note.txt: {rank} of 5 independent frames, {5 - rank} more needed\n"
+}
+
+test "a file is collected from a station's log, a modem's KISS and piped hex" with scenarios {
+  with_tool(() => {
+    write_file("note.txt", "hello from orbit\n")
+    write_file("log.csv", station_log)
+    encode_note = "encode note.txt --block-size 4 -n 2"
+    seed_1 = "1ACFFC1D4DB61D54152720360000000001000468656C6CF5632A5D"
+    expect run_command("{encode_note} --format hex -o -") == CommandResult {
+      stdout: "{note_announcement}\n"
+        + "1ACFFC1D4DB61D5415272036000000000000041A4A43058741A9B2\n{seed_1}\n",
+      stderr: "{note_version} note.txt: 2 mixtures of 5 blocks; the next seed is 2\n",
+    }
+
+    expect run_command("collect --into d log.csv") == CommandResult {
+      exit_code: 1,
+      stdout: "{note_version}: frames kept until an announcement is heard\n",
+      stderr: "log.csv: 2 valid frames in hex, 4 lines skipped\n",
+    }
+
+    expect run_command("{encode_note} --first-seed 20 --format kiss -o modem.bin")
+      == CommandResult {
+        stderr: "{note_version} note.txt: 2 mixtures of 5 blocks; the next seed is 22\n",
+      }
+
+    expect run_command("collect --into d modem.bin") == CommandResult {
+      exit_code: 1,
+      stdout: note_line(3),
+      stderr: "modem.bin: 3 valid frames in KISS, 0 packets skipped\n",
+    }
+
+    quoted = "\"1acffc1d4db61d5415272036000000001400041d0f491bffb6b314\"\n"
+      + "\"{note_announcement.lower_ascii()}\"\n"
+      + "\"1acffc1d4db61d54152720360000000015000468282a71db950849\"\n"
+    expect run_command("collect --into d -", input: quoted) == CommandResult {
+      exit_code: 1,
+      stdout: note_line(3),
+      stderr: "-: 3 valid frames in hex, 0 lines skipped\n",
+    }
+
+    expect run_command("collect --into e --format raw modem.bin log.csv") == CommandResult {
+      exit_code: 1,
+      stdout: note_line(1),
+      stderr: "modem.bin: 2 valid frames, 37 bytes skipped\n"
+        + "log.csv: 0 valid frames, {station_log.size} bytes skipped\n",
+    }
+
+    cut = "{seed_1}1ACFFC1D4DB61D54152720360000000005000417420F06ECC55EC31AC"
+    expect run_command("collect --into e modem.bin log.csv -", input: cut) == CommandResult {
+      stdout: "{note_version} note.txt: solved, in e/{note_version}/note.txt\n",
+      stderr: "modem.bin: 3 valid frames in KISS, 0 packets skipped\n"
+        + "log.csv: 2 valid frames in hex, 4 lines skipped\n"
+        + "-: 2 valid frames in hex, 0 lines skipped\n",
+    }
+
+    expect read_file("e/{note_version}/note.txt") == "hello from orbit\n"
+
+    refused = run_command("collect --into d --format base64 log.csv")
+    expect refused.exit_code == 2 and refused.stdout == "" and refused.stderr.contains("--format")
+  })
+}
+
+test "--format applies to a live pass, and to the recordings on each side of it" with scenarios {
+  with_tool(() => {
+    record_in(:hex, "pass", 0, 2)
+    expect run_command("collect --into d --format kiss pass - pass", input: bytes_of("pass"))
+      == CommandResult {
+        exit_code: 1,
+        stdout: "no valid frames were found\n",
+        stderr: ["pass", "-", "pass"]
+          .map(name => "{name}: 0 valid frames in KISS, 0 packets skipped\n")
+          .join(""),
+      }
+  })
+}
+
+test "a stopped pass keeps a whole frame whose packet or line hasn't ended" with scenarios {
+  format = each(Format.kiss, Format.hex)
+  command = "collect --into d - {each("", "--format {format.name}")}"
+  with_tool(() => {
+    record_in(format, "pass", 0, 2)
+    stream = bytes_of("pass")
+    stopped = stop_command(command, stream[..stream.size - 1], each(:int, :term, :hup))
+    expect (stopped.exit_code, stopped.stdout) == (1, progress_line(2))
+    expect run_command("collect --into d").stdout == progress_line(2)
   })
 }
