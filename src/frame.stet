@@ -179,8 +179,22 @@ fn read_frame(bytes: [u8]) -> (Frame, Size)? {
   (:mixture(version, mixture), end + checksum_size)
 }
 
+// Returns the frames of an undamaged stream, which is an announcement and then nothing but valid
+// frames, end to end. Returns none for any other recording.
+fn read_undamaged(recording: [u8]) -> List<Frame>? {
+  var frames = List<Frame>(), at = 0
+  while at < recording.size {
+    (frame, size) = try read_frame(recording[at..])
+    if at == 0 and frame is not :announcement(_) { return none }
+    frames.push(frame)
+    at += size
+  }
+
+  frames
+}
+
 // Finds every valid frame, wherever it starts, unless it's wholly inside another or starts inside
-// two others.
+// two others. An undamaged stream gives just its own frames.
 pub fn scan(recording: [u8]) -> Reception {
   // No recording can crash the scan, or keep it going forever.
   claim never panics
@@ -212,6 +226,9 @@ pub fn scan(recording: [u8]) -> Reception {
       }
     }
   }
+
+  // A file can be made so that a false frame starts in one of its mixtures and covers the next.
+  if read_undamaged(recording) is some(frames) { return Reception { frames, skipped_bytes: 0 } }
 
   var frames = List<Frame>(), at = 0, heard_to = 0, skipped_bytes = 0
   var earlier_end = 0  // This is where the last frame but one ended.

@@ -89,3 +89,12 @@ test "frames that are piled on each other can't make a short recording huge" {
 test "frames that each overlap just the next are all heard" {
   expect scan(overlapping(200, 1)).frames.size == 200
 }
+
+test "only an undamaged stream leaves out a frame that overlaps two of its own" {
+  // The first and the last of these lie end to end.
+  three = overlapping(3, 1)
+  stream = announcement().to_bytes() + three
+  expect scan(stream).frames == [announcement(), scan(three).frames[0], scan(three).frames[2]]
+  expect scan(three).frames.size == 3
+  expect scan(stream + [0]).frames.size == 4
+}

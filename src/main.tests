@@ -701,3 +701,19 @@ test "a stopped pass keeps a whole frame whose packet or line hasn't ended" with
     expect run_command("collect --into d").stdout == progress_line(2)
   })
 }
+
+// The file is a frame's header, for a frame that runs on through the next mixture. The first seed
+// was worked out so that the bytes where its checksum would be are right.
+test "a file can't hide its own frames, or add one to its stream" with scenarios {
+  format = each(Format.all)
+  with_tool(() => {
+    write_file("trap", concat([[0x1a, 0xcf, 0xfc, 0x1d, 'M'], List.filled(13, u8(0)), [51]]))
+    options = "--block-size 19 -n 3 --first-seed 401534312 --format {format.name}"
+    expect run_command("encode trap -o pass {options}").exit_code == 0
+
+    frames = format.read(bytes_of("pass")).frames
+    expect frames.flat_map(found => format.write(found)) == bytes_of("pass")
+    expect run_command("collect --into d pass").stdout
+      == "73e92f721e8e5ecc trap: solved, in d/73e92f721e8e5ecc/trap\n"
+  })
+}
