@@ -34,6 +34,15 @@ expect_text out 'more needed'
 expect_exit 0 "$PROGRAM" collect --into downlink pass2
 cmp log.txt downlink/*/log.txt
 
+"$PROGRAM" encode log.txt --format kiss -n 60 -o modem.bin
+"$PROGRAM" encode log.txt --format hex -n 60 --first-seed 60 -o station.log
+expect_exit 1 "$PROGRAM" collect --into stations modem.bin
+expect_text err 'modem.bin: 64 valid frames in KISS, 0 packets skipped'
+expect_text out '60 of 103 independent frames'
+expect_exit 0 "$PROGRAM" collect --into stations station.log
+expect_text err 'station.log: 64 valid frames in hex, 0 lines skipped'
+cmp log.txt stations/*/log.txt
+
 # A link that's been planted in the collection can't lead a write out of it.
 version=$(basename downlink/*.progress .progress)
 mkdir outside

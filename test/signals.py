@@ -62,6 +62,14 @@ def check_open_pipe(folder, stop, ignored=None):
     expect_first_pass_kept(process, folder)
 
 
+def check_cut_short(folder, format, stop):
+    """The pass stops after its last frame, but before that packet or line has ended."""
+    process = start(folder)
+    feed(process, run("encode", "log.txt", "-o", "-", "-n", "57", "--format", format).stdout[:-1])
+    process.send_signal(stop)
+    expect_first_pass_kept(process, folder)
+
+
 def check_feeder_ends_too(folder):
     """The end of the input races the signal."""
     process = start(folder)
@@ -154,6 +162,8 @@ photo = encode("photo", random.Random(0).randbytes(1_000_000))
 os.mkfifo("stuck")
 for stop in STOP_SIGNALS:
     check_open_pipe(f"open-{stop.name}", stop)
+    check_cut_short(f"kiss-{stop.name}", "kiss", stop)
+    check_cut_short(f"hex-{stop.name}", "hex", stop)
     check_late_signal(f"late-{stop.name}", stop)
     check_signal_before_live_pass(f"files-{stop.name}", ["stuck"], stop)
     check_signal_before_live_pass(f"early-{stop.name}", ["stuck", "-"], stop)
