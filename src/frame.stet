@@ -83,6 +83,12 @@ spec fn Frame.is_at(self, recording: [u8], at: Int, size: Int) -> Bool {
   0 <= at <= recording.size and @starts(recording[at..], size)
 }
 
+// Whether the recording ends with this frame, and no other could start before it.
+pub spec fn Frame.is_alone_in(self, recording: [u8]) -> Bool {
+  at = recording.size - @size()
+  @is_at(recording, at, @size()) and not recording[..at].has(0x1a)
+}
+
 spec fn Frame.is_in(self, recording: [u8]) -> Bool {
   any at: Size {
     any size: Size { @is_at(recording, at, size) }
@@ -112,6 +118,18 @@ spec fn is_in_two_frames(recording: [u8], byte: Int) -> Bool {
     }
   }
 }
+
+// Whether the recording is just these frames, one after another, until `end`.
+spec fn are_end_to_end(frames: [Frame], recording: [u8], end: Int) -> Bool {
+  last = frames.last() else return end == 0
+  last.is_at(recording, end - last.size(), last.size())
+    and are_end_to_end(frames[..frames.size - 1], recording, end - last.size())
+}
+
+// Whether these frames start with an announcement, as all that `encode` writes do.
+pub spec fn is_stream(frames: [Frame]) -> Bool { frames.size == 0 or frames[0] is :announcement(_) }
+
+pub spec fn raw_stream(frames: [Frame]) -> [u8] { frames.flat_map(sent => sent.layout(0)) }
 
 pub fn Frame.to_bytes(self) -> List<u8> {
   claim result == @layout(0)
@@ -182,12 +200,56 @@ fn read_frame(bytes: [u8]) -> (Frame, Size)? {
 // Returns the frames of an undamaged stream, which is an announcement and then nothing but valid
 // frames, end to end. Returns none for any other recording.
 fn read_undamaged(recording: [u8]) -> List<Frame>? {
+  claim if result is some(frames) {
+    is_stream(frames)
+      and are_end_to_end(frames, recording, recording.size)
+      and frames.sum(found => found.size()) == recording.size
+      and every found in frames { found.is_in(recording) }
+  }
+
+  claim every sent: List<Frame> {
+    if is_stream(sent) and recording == raw_stream(sent) { result == sent }
+  }
+
+  claim every sent: Frame {
+    if sent.is_alone_in(recording) { result is none or result == [sent] }
+  }
+
   var frames = List<Frame>(), at = 0
   while at < recording.size {
+    invariant is_stream(frames) and are_end_to_end(frames, recording, at)
+    invariant frames.sum(found => found.size()) == at and frames.size <= at
+    invariant every found in frames { found.is_in(recording) }
+    invariant every sent: Frame {
+      if sent.is_alone_in(recording) and at > 0 { frames == [sent] and at == recording.size }
+    }
+
+    invariant every sent: List<Frame> {
+      if recording == raw_stream(sent) {
+        frames.is_prefix_of(sent) and at == raw_stream(sent[..frames.size]).size
+      }
+    }
+
+    prove every sent: List<Frame> {
+      if recording == raw_stream(sent) {
+        frames.size < sent.size
+          and sent[frames.size].starts(recording[at..], sent[frames.size].size())
+          and raw_stream(sent[..frames.size + 1]).size == at + sent[frames.size].size()
+      }
+    } by {
+      stream_goes_on(sent, frames.size, recording)
+    }
+
     (frame, size) = try read_frame(recording[at..])
     if at == 0 and frame is not :announcement(_) { return none }
     frames.push(frame)
     at += size
+  }
+
+  prove every sent: List<Frame> {
+    if recording == raw_stream(sent) { frames.size == sent.size }
+  } by {
+    stream_goes_on(sent, frames.size, recording)
   }
 
   frames
@@ -212,9 +274,19 @@ pub fn scan(recording: [u8]) -> Reception {
           result.frames.has(sent)
             or is_inside_a_frame(recording, from, from + size)
             or is_in_two_frames(recording, from)
+            or is_stream(result.frames) and are_end_to_end(result.frames, recording, recording.size)
         }
       }
     }
+  }
+
+  // A stream gives exactly its frames, whatever they hold. So does one frame after a header.
+  claim every sent: List<Frame> {
+    if is_stream(sent) and recording == raw_stream(sent) { result.frames == sent }
+  }
+
+  claim every sent: Frame {
+    if sent.is_alone_in(recording) { result.frames == [sent] }
   }
 
   prove every sent: Frame {
@@ -237,6 +309,12 @@ pub fn scan(recording: [u8]) -> Reception {
   // short, and have a right checksum only because the next begins with the bytes that it lost.
   // Only forged frames are piled any deeper.
   while recording[at..].find_bytes(sync_marker) is some(distance) {
+    invariant every sent: Frame {
+      if sent.is_alone_in(recording) {
+        if at == 0 { frames.size == 0 } else { frames == [sent] and heard_to == recording.size }
+      }
+    }
+
     invariant heard_to == 0 or is_inside_a_frame(recording, at, heard_to)
     invariant every byte in at..earlier_end { is_in_two_frames(recording, byte) }
     invariant frames.sum(found => found.size()) <= earlier_end + heard_to

@@ -72,3 +72,23 @@ pub proof fn written_frame_is_there(sent: Frame, recording: [u8], at: Size) {
     fields_read_back(recording[at..], 'A', sent.version(), 0, description.layout())
   }
 }
+
+// After `count` of its frames, a stream has either ended or goes on with the next.
+proof fn stream_goes_on(sent: [Frame], count: Int, recording: [u8]) {
+  require 0 <= count <= sent.size, recording == raw_stream(sent)
+
+  spec at = raw_stream(sent[..count]).size
+  claim (at < recording.size) == (count < sent.size)
+  claim if count < sent.size {
+    sent[count].is_at(recording, at, sent[count].size())
+      and raw_stream(sent[..count + 1]).size == at + sent[count].size()
+  }
+
+  flat_map_join(sent[..count], sent[count..], each => each.layout(0))
+  prove sent == sent[..count] + sent[count..]
+  if count < sent.size {
+    prove raw_stream(sent[count..]) == sent[count].layout(0) + raw_stream(sent[count + 1..])
+    prove sent[count].layout(0).size == sent[count].size()
+    written_frame_is_there(sent[count], recording, at)
+  }
+}
