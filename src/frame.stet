@@ -309,12 +309,15 @@ pub fn scan(recording: [u8]) -> Reception {
   // short, and have a right checksum only because the next begins with the bytes that it lost.
   // Only forged frames are piled any deeper.
   while recording[at..].find_bytes(sync_marker) is some(distance) {
+    decreases recording.size - at
     invariant every sent: Frame {
       if sent.is_alone_in(recording) {
         if at == 0 { frames.size == 0 } else { frames == [sent] and heard_to == recording.size }
       }
     }
 
+    invariant frames.size <= at <= recording.size
+      and 0 <= skipped_bytes <= heard_to <= recording.size
     invariant heard_to == 0 or is_inside_a_frame(recording, at, heard_to)
     invariant every byte in at..earlier_end { is_in_two_frames(recording, byte) }
     invariant frames.sum(found => found.size()) <= earlier_end + heard_to
@@ -344,4 +347,9 @@ pub fn scan(recording: [u8]) -> Reception {
   }
 
   Reception { frames, skipped_bytes: skipped_bytes + (recording.size - heard_to) }
+}
+
+// The frames that `scan` finds, for other modules' claims. No real list is over the limit.
+pub spec fn scanned(recording: [u8]) -> [Frame] {
+  if recording.size <= 1 << 48 { scan(recording).frames } else { [] }
 }

@@ -92,3 +92,15 @@ proof fn stream_goes_on(sent: [Frame], count: Int, recording: [u8]) {
     written_frame_is_there(sent[count], recording, at)
   }
 }
+
+pub proof fn nothing_is_found_in_nothing() { claim scanned([]) == [] }
+
+// One frame is found by itself, and after KISS's command byte.
+pub proof fn lone_frame_is_found(header: [u8], sent: Frame) {
+  require header == [] or header == [0]
+
+  claim scanned(header + sent.layout(0)) == [sent]
+
+  written_frame_is_there(sent, header + sent.layout(0), header.size)
+  prove sent.is_alone_in(header + sent.layout(0))
+}
