@@ -1,14 +1,72 @@
 // The formats in which frames are written and recorded. README.md describes each.
-import ./frame { Frame, scan }
+import ./frame { Frame, is_stream, scan, scanned }
 import ./hex
 import ./kiss
+
+part proofs/formats
 
 pub type Format = raw | kiss | hex
 
 // What a recording gives in one format. It skips bytes, packets or lines, as the format has.
 pub data Reading { format: Format, frames: List<Frame>, skipped: Size }
 
+spec fn Format.layout(self, sent: Frame) -> [u8] {
+  match self {
+    :raw => sent.layout(0)
+    :kiss => kiss.layout(sent.layout(0))
+    :hex => hex.layout(sent.layout(0))
+  }
+}
+
+spec fn Format.frames_in(self, recording: [u8]) -> [Frame] {
+  match self {
+    :raw => scanned(recording)
+    :kiss => recording.parts(0xc0).flat_map(packet => kiss.frames_in(packet))
+    :hex => recording.parts('\n').flat_map(line => hex.frames_in(line))
+  }
+}
+
+spec fn Format.bytes_in(self, recording: [u8]) -> Int {
+  @frames_in(recording).sum(found => found.size())
+}
+
+// A tie goes to raw, and then to KISS.
+spec fn Format.wins_over(self, other: Format, recording: [u8]) -> Bool {
+  lead = @bytes_in(recording) - other.bytes_in(recording)
+  lead > 0 or lead == 0 and (self is :raw or other is :hex or self == other)
+}
+
+// What's written in a format reads back as exactly those frames, whatever they hold.
+pub proof fn stream_reads_back(format: Format, sent: [Frame], recording: [u8]) {
+  require is_stream(sent), recording == sent.flat_map(each => format.layout(each))
+  require recording.size <= 1 << 48
+
+  claim if format.read(recording) returns reading { reading.frames == sent }
+
+  if format is not :raw { parts_read_back(format, sent) }
+}
+
+// Whatever becomes of one packet or line, those before and after it give the frames that they would
+// have by themselves. The damage may hold separators too.
+pub proof fn damage_stays_in_its_part(
+  format: Format,
+  separator: u8,
+  before: [u8],
+  damage: [u8],
+  after: [u8],
+) {
+  require format is :kiss and separator == 0xc0 or format is :hex and separator == '\n'
+
+  claim format.frames_in(before + [separator] + damage + [separator] + after)
+    == format.frames_in(before) + format.frames_in(damage) + format.frames_in(after)
+
+  parts_are_read_apart(format, before, damage)
+  parts_are_read_apart(format, before + [separator] + damage, after)
+}
+
 pub fn Format.write(self, sent: Frame) -> List<u8> {
+  claim result == @layout(sent)
+
   match self {
     :raw => sent.to_bytes()
     :kiss => kiss.write(sent.to_bytes())
@@ -17,6 +75,17 @@ pub fn Format.write(self, sent: Frame) -> List<u8> {
 }
 
 pub fn Format.read(self, recording: [u8]) -> Reading {
+  claim result.format == self and result.frames == @frames_in(recording)
+  claim if self is :kiss {
+    result.skipped == recording.parts(0xc0)
+      .count(packet => { kiss.frames_in(packet).size == 0 and kiss.is_counted(packet) })
+  }
+
+  claim if self is :hex {
+    result.skipped == recording.parts('\n')
+      .count(line => { hex.frames_in(line).size == 0 and hex.is_counted(line) })
+  }
+
   (frames, skipped) = match self {
     :raw => {
       reception = scan(recording)
@@ -49,10 +118,21 @@ fn read_parts(
 
 // Reads a recording in the given format, or else in the one whose frames add up to the most bytes.
 pub fn read_recording(recording: [u8], given: Format?) -> Reading {
+  claim result == result.format.read(recording)
+  claim if given is some(format) { result.format == format }
+  claim if given is none {
+    every other: Format { result.format.wins_over(other, recording) }
+  }
+
   if given is some(format) { return format.read(recording) }
 
   var best = Format.raw.read(recording)
-  for format in [Format.kiss, Format.hex] {
+  for at, format in [Format.kiss, Format.hex] {
+    invariant Int(best.format) <= at and best == best.format.read(recording)
+    invariant every other: Format {
+      if Int(other) <= at { best.format.wins_over(other, recording) }
+    }
+
     reading = format.read(recording)
     if reading.frame_bytes() > best.frame_bytes() { best = reading }
   }
@@ -60,7 +140,11 @@ pub fn read_recording(recording: [u8], given: Format?) -> Reading {
   best
 }
 
-fn Reading.frame_bytes(self) -> Int { @frames.sum(found => found.raw_size()) }
+fn Reading.frame_bytes(self) -> Int {
+  claim result == @frames.sum(found => found.size())
+
+  @frames.sum(found => found.raw_size())
+}
 
 pub fn Reading.counts(self) -> Text {
   frames = @frames.size.with_noun("valid frame", "valid frames")
