@@ -7,7 +7,7 @@ part proofs/formats
 
 pub type Format = raw | kiss | hex
 
-// What a recording gives in one format. It skips bytes, packets or lines, as the format has.
+// What a recording gives in one format. What's skipped is counted in bytes, packets or lines.
 pub data Reading { format: Format, frames: List<Frame>, skipped: Size }
 
 spec fn Format.layout(self, sent: Frame) -> [u8] {
@@ -60,6 +60,7 @@ pub proof fn damage_stays_in_its_part(
   claim format.frames_in(before + [separator] + damage + [separator] + after)
     == format.frames_in(before) + format.frames_in(damage) + format.frames_in(after)
 
+  // Cut the recording at each of the two separators.
   parts_are_read_apart(format, before, damage)
   parts_are_read_apart(format, before + [separator] + damage, after)
 }
@@ -127,12 +128,7 @@ pub fn read_recording(recording: [u8], given: Format?) -> Reading {
   if given is some(format) { return format.read(recording) }
 
   var best = Format.raw.read(recording)
-  for at, format in [Format.kiss, Format.hex] {
-    invariant Int(best.format) <= at and best == best.format.read(recording)
-    invariant every other: Format {
-      if Int(other) <= at { best.format.wins_over(other, recording) }
-    }
-
+  for format in [Format.kiss, Format.hex] {
     reading = format.read(recording)
     if reading.frame_bytes() > best.frame_bytes() { best = reading }
   }

@@ -217,9 +217,7 @@ fn read_undamaged(recording: [u8]) -> List<Frame>? {
 
   var frames = List<Frame>(), at = 0
   while at < recording.size {
-    invariant is_stream(frames) and are_end_to_end(frames, recording, at)
     invariant frames.sum(found => found.size()) == at and frames.size <= at
-    invariant every found in frames { found.is_in(recording) }
     invariant every sent: Frame {
       if sent.is_alone_in(recording) and at > 0 { frames == [sent] and at == recording.size }
     }

@@ -9,20 +9,12 @@ proof fn parts_are_read_apart(format: Format, first: [u8], second: [u8]) {
 
   claim format.frames_in(first + [format.separator()] + second)
     == format.frames_in(first) + format.frames_in(second)
-
-  parts_join(first, format.separator(), second)
-  flat_map_join(first.parts(0xc0), second.parts(0xc0), packet => kiss.frames_in(packet))
-  flat_map_join(first.parts('\n'), second.parts('\n'), line => hex.frames_in(line))
 }
 
 proof fn nothing_has_no_frames(format: Format) {
   require format is not :raw
 
   claim format.frames_in([]) == []
-
-  kiss.empty_packet_has_no_frames()
-  hex.empty_line_has_no_frames()
-  parts_one([], format.separator())
 }
 
 proof fn first_part_reads_back(format: Format, sent: Frame, rest: [u8]) {

@@ -85,12 +85,7 @@ proof fn stream_goes_on(sent: [Frame], count: Int, recording: [u8]) {
   }
 
   flat_map_join(sent[..count], sent[count..], each => each.layout(0))
-  prove sent == sent[..count] + sent[count..]
-  if count < sent.size {
-    prove raw_stream(sent[count..]) == sent[count].layout(0) + raw_stream(sent[count + 1..])
-    prove sent[count].layout(0).size == sent[count].size()
-    written_frame_is_there(sent[count], recording, at)
-  }
+  if count < sent.size { written_frame_is_there(sent[count], recording, at) }
 }
 
 pub proof fn nothing_is_found_in_nothing() { claim scanned([]) == [] }

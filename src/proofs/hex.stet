@@ -14,16 +14,7 @@ proof fn digits_are_one_run(digits: [u8], bytes: [u8], done: Int) {
 
   claim frames_after(bytes[..done], digits[2 * done..]) == scanned(bytes)
 
-  if done < bytes.size {
-    digits_are_one_run(digits, bytes, done + 1)
-    prove bytes[..done] + [bytes[done]] == bytes[..done + 1]
-  }
-}
-
-pub proof fn empty_line_has_no_frames() {
-  claim frames_in([]) == []
-
-  frame.nothing_is_found_in_nothing()
+  if done < bytes.size { digits_are_one_run(digits, bytes, done + 1) }
 }
 
 // What's written for a frame is one line, which gives just that frame.

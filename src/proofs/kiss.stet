@@ -9,12 +9,6 @@ proof fn escapes_are_undone(bytes: [u8]) {
   }
 }
 
-pub proof fn empty_packet_has_no_frames() {
-  claim frames_in([]) == []
-
-  frame.nothing_is_found_in_nothing()
-}
-
 // What's written for a frame is one packet between two separators, which gives just that frame.
 pub proof fn packet_reads_back(sent: Frame) {
   spec written = layout(sent.layout(0))
@@ -23,7 +17,5 @@ pub proof fn packet_reads_back(sent: Frame) {
   claim frames_in(packet) == [sent]
 
   escapes_are_undone(sent.layout(0))
-  prove packet == [0] + escaped(sent.layout(0))
-  prove unescaped(packet) == [0] + sent.layout(0)
   frame.lone_frame_is_found([0], sent)
 }
