@@ -34,6 +34,32 @@ The time to solve a file grows with about the cube of its number of blocks. With
 of 232 bytes, 1 MB takes half a second, 4 MB about 15 seconds and 8 MB three minutes. So give a
 large file a `--block-size` that keeps it under some 10,000 blocks.
 
+### KISS and hex
+
+Those two passes were raw, which is just the frames' bytes. `collect` also reads KISS from a modem,
+and logs that have a line of hex for each packet. `encode --format` writes either:
+
+    $ satpass encode log.txt --format kiss -n 60 -o modem.bin
+    5818b710447c1d80 log.txt: 60 mixtures of 103 blocks; the next seed is 60
+    $ satpass encode log.txt --format hex -n 60 --first-seed 60 -o station.log
+    5818b710447c1d80 log.txt: 60 mixtures of 103 blocks; the next seed is 120
+    $ satpass collect --into stations modem.bin
+    modem.bin: 64 valid frames in KISS, 0 packets skipped
+    5818b710447c1d80 log.txt: 60 of 103 independent frames, 43 more needed
+    $ satpass collect --into stations station.log
+    station.log: 64 valid frames in hex, 0 lines skipped
+    5818b710447c1d80 log.txt: solved, in stations/5818b710447c1d80/log.txt
+
+One run can take recordings in all three formats, whatever they're named. Each is read in the format
+whose valid frames add up to the most bytes, counting each at its raw size, repeats included. Ties
+go to raw, and then to KISS. Guessing takes about half a second for each 100 MB.
+
+So a recording that mixes formats is read in only one. `collect --format raw`, `kiss` or `hex`
+overrules the guess, for all of that run's recordings.
+
+A packet or line is counted as skipped if it gives no valid frame. Empty packets, modem commands and
+blank lines aren't counted.
+
 ### A live pass
 
 While `collect` is reading standard input, Ctrl-C (SIGINT), SIGTERM or SIGHUP ends that recording, as
@@ -88,6 +114,26 @@ A mixture's payload is the exclusive-or of the blocks that its seed selects. Run
 seed as its state. Block `i` is selected if bit `i % 64` of output `i / 64` is set, counting from the
 lowest bit and the first output. If that selects none, block `seed % blocks` is selected.
 
+### In KISS
+
+A frame is written as `C0 00`, its bytes with each `C0` as `DB DC` and each `DB` as `DB DD`, and
+then `C0`.
+
+In a recording, `C0` separates packets, and what's before the first and after the last are packets
+too. The escapes are undone from left to right, and any other `DB` stands for itself. A packet is a
+modem command if its first byte then has any of its low four bits set, but it's still searched.
+
+### In hex
+
+A frame is written as a line of capitals with no spaces, ended by a line feed.
+
+In a recording, a line feed separates lines. From left to right, two adjacent hex digits in either
+case are a byte, and spaces and tabs between bytes are passed over. Anything else is a break, even a
+digit with no partner. A line is blank if it has only spaces, tabs and carriage returns.
+
+Each KISS packet, or run of bytes between breaks, is searched as a raw recording is. It may have a
+radio header or several frames, or be cut short, but no frame spans two.
+
 ## What's proved, and what isn't
 
 The proofs hold for every input, if there's memory for it. `stet prove --list-claims` lists them.
@@ -101,10 +147,24 @@ Sending:
 - A frame is written in the layout above, and reads back as the same frame.
 
 Finding frames:
-- Every valid frame in a recording is found, whatever is around it, unless it's wholly inside
-  another or starts inside two others. Nothing is found that isn't there. Each is listed under its
-  own version.
-- The frames that are found add up to at most twice the size of the recording.
+- Every valid frame in a raw recording is found, whatever is around it, unless it's wholly inside
+  another or starts inside two others. The exception is an undamaged stream, which is an
+  announcement and then only valid frames, end to end. That gives those frames, and none that lies
+  across them.
+- Nothing is found that isn't there, and what's found adds up to at most twice the size of a raw
+  recording.
+- Each frame that a recording gives, in the format that it's read in, is listed under its own
+  version.
+
+Formats:
+- KISS and hex are written and read as described above, and the skipped packets and lines are
+  counted that way too.
+- Any frames that start with an announcement, written in a format, read back in that format as
+  exactly those frames, whatever they hold. They're the same frames in each format, so what's proved
+  below about duplicates holds across formats.
+- In KISS or hex, whatever is between two separators has no effect on the frames before and after
+  them. A separator that's lost joins two packets or lines into one.
+- A recording is read in the format that's given, or else in the one that the rule above picks.
 
 Telling files apart:
 - If a version's frames have a file's announcement, the progress that's then reported on is that
@@ -125,8 +185,8 @@ Taking in a version's frames, unless they're refused:
   don't contradict each other. On that condition, the count depends only on what the mixtures say
   about the file, and not on their order, their repeats or how they're split into passes.
 - The count never goes back, and rises by no more than the number of frames.
-- No recording can crash or hang this step or the search for frames. That sets no limit on their time,
-  or on the memory that this step takes.
+- No recording can crash or hang this step or the search of raw bytes for frames. That sets no limit
+  on their time, or on the memory that this step takes.
 
 Writing:
 - `collect` asks to make only its folder, and `VERSION.progress`, `VERSION/` and `VERSION/NAME` in it.
@@ -146,7 +206,11 @@ Writing:
   carry over to the next run only if it reads back unchanged. That's tested on generated passes, on
   files from the first release, and through kills, power cuts, disk failures and two runs at once.
 - That `collect` scans every recording, hands each version its list of frames, writes out a solved
-  file and prints the count that it has. That `encode` writes the frames that its options ask for.
+  file and prints the count that it has. That `encode` writes the frames that its options ask for,
+  starting with an announcement.
+- That both commands pass on `--format`, that the reports, exit codes and saved progress don't
+  depend on the format, and that no KISS or hex can crash or hang `collect`. Damaged and mixed
+  recordings are compared with a second implementation of the formats.
 - That a signal ends a live pass, and keeps every whole frame that had been read. That's tested on
   generated passes, and with real signals, pipes and a terminal.
 - That a refusal is reported, and leaves the folder as it was.
