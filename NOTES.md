@@ -1,7 +1,8 @@
 # Notes
 
 ## Open questions about the spec
-None.
+- Should `--only` keep the frames of a version that isn't announced yet? They may be the wanted file's, so by rule 4 it does, without reporting on them. That can leave a `VERSION.progress` for what turns out to be another file.
+- Should progress that can't be read fail a run with `--only`, when nothing else gives that version's name? For now the trouble goes to standard error, and makes the exit code 2 only if no version with the wanted name was found. The same goes for unannounced frames that can't be saved.
 
 ## Rules that must always hold
 1. A file that I'm given is exactly the file that was sent. A run that hears my file's announcement never reports another file as its solution.
@@ -15,6 +16,7 @@ None.
 9. Whatever `encode` writes in a format, reading it in that format gives back exactly those frames, whatever the file holds.
 10. A frame counts the same in every format, so hearing it again in another never raises my progress.
 11. In a given format, damage inside one packet or line never costs me a frame in another.
+12. A run with `--only` never writes out a file that has another name. It passes over a file that's known to have one, and leaves what the folder has of it as it is. Rules 2, 4 and 8 don't cover the frames that it passes over.
 
 ## Other rules
 - The frame format in README.md stays as it is, with its 8-byte version.
@@ -35,7 +37,9 @@ None.
 - Once a run has begun to read standard input, one signal doesn't end it, even after the input has ended. A second Ctrl-C does. Such a run exits with 2 if the reader of its report has gone. Any other run is ended by a signal or a closed pipe as usual. Under `nohup`, SIGHUP is ignored.
 - Each version is saved by itself. A run that's interrupted can be run again, and trouble with one version doesn't hold up the others.
 - A run that's refused for two files with one version leaves no trace of them, so later runs don't mention it. It doesn't make the folder, unless another version needs it.
-- Damaged progress is reported with exit code 2, and is never overwritten.
+- Damaged progress is never overwritten. It's reported with exit code 2, except that `--only` passes it over if the recordings give it another name, and treats it as the open question says if they give it none.
+- With `--only`, two files that share a version are refused as usual if either has the wanted name, and are passed over if neither has.
+- With no recordings, a folder that's missing is an error, with exit code 2, even with `--only`.
 - A solved file that's been removed is written again by the next run that reports it as solved. One that's been edited is left alone, and reported with exit code 2.
 - `encode` refuses to write over the file that it's encoding, but replaces any other that `--out` names.
 - What `collect` says about each version goes to standard output. The counts for each recording, and `encode`'s summary, go to standard error.
