@@ -4,7 +4,7 @@ import bytes
 import crc
 import io
 import system { components_of }
-import ./description { Version }
+import ./description { Name, Version }
 import ./frame { Frame }
 import ./transfer { SolvedFile, Transfer }
 
@@ -17,6 +17,9 @@ DamagedProgress is Shown {
     "{@path} is damaged or from a newer satpass; to start again, remove it and collect the recordings"
   }
 }
+
+// The version has another name than the only one that's wanted, so it was left alone.
+pub data PassedOver {}
 
 // Where a solved file belongs, and whether something else was already there.
 pub type Delivery = in_place(Path) | blocked(Path)
@@ -35,9 +38,10 @@ pub fn versions(folder: Path) -> List<Version> {
 
 // Returns a version's progress, with no new frames. An earlier release may have kept mixtures that
 // only this one can solve the file from. Nothing is written unless that's so.
-pub fn revisit(folder: Path, version: Version) -> Transfer {
+pub fn revisit(folder: Path, version: Version, only: Name?) -> Transfer {
   progress = load(folder, version)
-  if progress.can_solve_from_stretch() { add(folder, version, []) } else { progress }
+  if progress.interest([], only) is :unwanted { fail PassedOver {} }
+  if progress.can_solve_from_stretch() { add(folder, version, [], only) } else { progress }
 }
 
 fn load(folder: Path, version: Version) -> Transfer {
@@ -46,7 +50,7 @@ fn load(folder: Path, version: Version) -> Transfer {
 }
 
 // Adds frames to a version's saved progress. Other runs that add to it wait their turn.
-pub fn add(folder: Path, version: Version, frames: [Frame]) -> Transfer {
+pub fn add(folder: Path, version: Version, frames: [Frame], only: Name?) -> Transfer {
   claim if succeeds { result.version == version and result.agrees_with(frames) }
 
   // Frames that clash among themselves are refused before even the folder is made.
@@ -60,6 +64,7 @@ pub fn add(folder: Path, version: Version, frames: [Frame]) -> Transfer {
       some(progress) => decode(progress, version) else fail DamagedProgress { path: path.display() }
     }
 
+    if latest.interest(frames, only) is :unwanted { fail PassedOver {} }
     latest.hear(frames)
     encode(latest)
   })

@@ -3,7 +3,7 @@ import cli
 import error
 import io
 import system
-import ./collection { is_below }
+import ./collection { PassedOver, is_below }
 import ./description { BlockSize, Name, TooManyBlocks, Version, max_block_size }
 import ./encoder { Encoder, Interval, Schedule, seed_count }
 import ./formats { Format, read_recording }
@@ -35,6 +35,7 @@ data EncodeOptions {
 data CollectOptions {
   into: cli.File,   // the folder that keeps the progress and the solved files
   format: Format?,  // how to read every recording (default: guess for each)
+  only: Name?,      // collect just the files that are announced with this name
 }
 
 Command is cli.Cli
@@ -43,7 +44,9 @@ EncodeOptions is cli.Cli {
   out as "-o --out STREAM", frames as "-n --frames", format as "--format"
 }
 
-CollectOptions is cli.Cli { into as "--into FOLDER", format as "--format" }
+CollectOptions is cli.Cli {
+  into as "--into FOLDER", format as "--format", only as "--only NAME"
+}
 
 // The frames in a run's recordings.
 type Heard = Map<Version, List<Frame>>
@@ -148,8 +151,8 @@ fn conclude(folder: Path, progress: Transfer) -> Report {
   }
 }
 
-// Saves what was heard of one version, and says how it stands.
-fn collect_version(folder: Path, version: Version, heard: Heard) -> Report {
+// Saves what was heard of one version, and says how it stands if it's wanted.
+fn collect_version(folder: Path, version: Version, heard: Heard, only: Name?) -> Report? {
   // A run that hears a file's announcement reports on no other file of that version.
   claim before conclude(_, reported) {
     if heard.get(version) is some(frames) {
@@ -158,20 +161,21 @@ fn collect_version(folder: Path, version: Version, heard: Heard) -> Report {
   }
 
   progress = match heard.get(version) {
-    some(frames) => collection.add(folder, version, frames) catch VersionClash {} {
+    some(frames) => collection.add(folder, version, frames, only) catch VersionClash {} {
       return Report {
         line: "{version.hex()}: two different files share this version; "
           + "collect them into separate folders",
         exit_code: exit_trouble,
       }
     }
-    none => collection.revisit(folder, version)
+    none => collection.revisit(folder, version, only)
   }
 
+  if progress.interest([], only) is :undecided { return none }
   conclude(folder, progress)
 }
 
-fn collect(recordings: [cli.FileOrDash], format: Format?, folder: Path) -> u8 {
+fn collect(recordings: [cli.FileOrDash], format: Format?, folder: Path, only: Name?) -> u8 {
   // Nothing is made but the folder, and VERSION.progress, VERSION/ and VERSION/NAME in it. Only
   // progress is ever replaced, and only a file that has its announced digest is written out.
   claim never uses files except [files.read, io.make_folders, io.update, io.save_new]
@@ -191,7 +195,7 @@ fn collect(recordings: [cli.FileOrDash], format: Format?, folder: Path) -> u8 {
   }
 
   // Every frame that's found is listed under its own version.
-  claim before save_and_report(_, listed, _) {
+  claim before save_and_report(_, listed, _, _) {
     every read_recording returned reading {
       every found in reading.frames { is_listed(listed, found) }
     }
@@ -200,7 +204,7 @@ fn collect(recordings: [cli.FileOrDash], format: Format?, folder: Path) -> u8 {
   var heard: Heard = Map()
   for at, recording in recordings {
     path = recording.path() else return with_live_pass((edit pass) => {
-      collect_live(edit pass, recordings[at..], format, edit heard, folder) catch e {
+      collect_live(edit pass, recordings[at..], format, edit heard, folder, only) catch e {
         io.report(exit_trouble, "satpass: {e}")
       }
     })
@@ -209,7 +213,7 @@ fn collect(recordings: [cli.FileOrDash], format: Format?, folder: Path) -> u8 {
   }
 
   versions = if recordings.is_empty() { collection.versions(folder) } else { heard.keys() }
-  save_and_report(versions, heard, folder)
+  save_and_report(versions, heard, folder, only)
 }
 
 // Finishes a run that has come to `-`, which is the first of these recordings.
@@ -219,6 +223,7 @@ fn collect_live(
   format: Format?,
   edit heard: Heard,
   folder: Path,
+  only: Name?,
 ) -> u8 {
   var exit_code = exit_done
   for recording in recordings {
@@ -234,25 +239,30 @@ fn collect_live(
     take_in(edit heard, recording.text(), contents, format)
   }
 
-  max(exit_code, save_and_report(heard.keys(), heard, folder))
+  max(exit_code, save_and_report(heard.keys(), heard, folder, only))
 }
 
-fn save_and_report(versions: [Version], heard: Heard, folder: Path) -> u8 {
-  if versions.is_empty() {
-    io.with_stdout(add => add("no valid frames were found\n"))
-    return exit_unsolved
-  }
-
+fn save_and_report(versions: [Version], heard: Heard, folder: Path, only: Name?) -> u8 {
   var lines = List<Text>(), exit_code = exit_done
   for version in versions {
     // Trouble with one version doesn't hold up the others.
-    report = collect_version(folder, version, heard) catch e {
-      exit_code = io.report(exit_trouble, "satpass: {e}")
+    outcome = collect_version(folder, version, heard, only) catch e {
+      if e is not PassedOver(_) { exit_code = io.report(exit_trouble, "satpass: {e}") }
       continue
     }
 
+    report = outcome else continue
     lines.push(report.line)
     exit_code = max(exit_code, report.exit_code)
+  }
+
+  if lines.is_empty() and exit_code == exit_done {
+    lines.push(match only {
+      some(name) => "nothing was found for {name}"
+      none => "no valid frames were found"
+    })
+
+    exit_code = exit_unsolved
   }
 
   // Printing comes last, since a closed pipe ends the program.
@@ -263,7 +273,8 @@ fn save_and_report(versions: [Version], heard: Heard, folder: Path) -> u8 {
 fn run(command: Command) -> u8 {
   match command {
     :encode(file, options) => encode(file.path(), options)
-    :collect(recordings, options) => collect(recordings, options.format, options.into.path())
+    :collect(recordings, options) =>
+      collect(recordings, options.format, options.into.path(), options.only)
   }
 }
 

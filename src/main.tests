@@ -717,3 +717,123 @@ test "a file can't hide its own frames, or add one to its stream" with scenarios
       == "73e92f721e8e5ecc trap: solved, in d/73e92f721e8e5ecc/trap\n"
   })
 }
+
+// Each of these is a file's announcement and then some of its mixtures, in hex.
+const battery_log: List<Text> = [
+  "1ACFFC1D412F6029B30E8E37AD00000000002D0000000B00040518843F17B84FCA753E"
+    + "F9D91A9268003ADA4A148AC59C105DE781F90E78ADBE6C6F672E7478743DA1BFCA",
+  "1ACFFC1D4D2F6029B30E8E37AD00000000000468780754FE386150",
+  "1ACFFC1D4D2F6029B30E8E37AD000000010004626174741B791882",
+  "1ACFFC1D4D2F6029B30E8E37AD0000000300040D0A7E7451CE22B5",
+]
+
+const orbit_note: List<Text> = [
+  note_announcement,
+  "1ACFFC1D4DB61D5415272036000000000000041A4A43058741A9B2",
+  "1ACFFC1D4DB61D54152720360000000001000468656C6CF5632A5D",
+  "1ACFFC1D4DB61D541527203600000000030004756A2577600DCEAB",
+  "1ACFFC1D4DB61D5415272036000000000400041D420F06250FB513",
+  "1ACFFC1D4DB61D54152720360000000005000417420F06ECC55EC3",
+]
+
+const second_note: List<Text> = [
+  "1ACFFC1D419FF05E61A42A359B00000000002E0000000C0004D9A4C6676A62CB3B8CA0"
+    + "B8459AB341837CDBA8543316C8574B454CCC24D4C6906E6F74652E74787459D69A95",
+  "1ACFFC1D4D9FF05E61A42A359B000000000004662C630136FF738A",
+  "1ACFFC1D4D9FF05E61A42A359B00000001000468656C6CBB87B868",
+  "1ACFFC1D4D9FF05E61A42A359B000000030004090C0266F32F66BF",
+]
+
+const capital_note: List<Text> = [
+  "1ACFFC1D412F96EDF82ADA0B8A00000000002E00000003000498EA6E4F216F2FB4B69F"
+    + "FF9B3A44842C38686CA685F3F55DC48C5D3FB1107BE44E6F74652E747874FC8162B6",
+  "1ACFFC1D4D2F96EDF82ADA0B8A00000000000468690A0052BA30DB",
+]
+
+fn hex_log(lines: [Text]) -> Text { lines.join("\n") + "\n" }
+
+test "--only collects one name, and the folder doesn't remember that" with scenarios {
+  log_line = "2f6029b30e8e37ad log.txt: 1 of 3 independent frames, 2 more needed\n"
+  note_solved_line = "{note_version} note.txt: solved, in d/{note_version}/note.txt\n"
+  with_tool(() => {
+    write_file(
+      "pass1",
+      hex_log(battery_log[..1] + battery_log[2..] + orbit_note[..4] + capital_note),
+    )
+    write_file("pass2", hex_log(battery_log[..2]))
+    expect run_command("collect --into d --only note.txt pass1") == CommandResult {
+      exit_code: 1,
+      stdout: note_line(3),
+      stderr: "pass1: 9 valid frames in hex, 0 lines skipped\n",
+    }
+
+    second = run_command("collect --into d pass2")
+    expect (second.exit_code, second.stdout) == (1, log_line)
+
+    mixtures = hex_log(battery_log[2..] + orbit_note[4..])
+    expect run_command("collect --into d --only note.txt -", input: mixtures) == CommandResult {
+      stdout: note_solved_line,
+      stderr: "-: 4 valid frames in hex, 0 lines skipped\n",
+    }
+
+    expect read_file("d/{note_version}/note.txt") == "hello from orbit\n"
+    expect run_command("collect --into d")
+      == CommandResult { exit_code: 1, stdout: log_line + note_solved_line }
+    expect run_command("collect --into d --only note.txt")
+      == CommandResult { stdout: note_solved_line }
+  })
+}
+
+test "--only reports on each version of the name that the recordings have" with scenarios {
+  second_path = "e/9ff05e61a42a359b/note.txt"
+  with_tool(() => {
+    write_file("both", hex_log(second_note + battery_log + orbit_note[..3]))
+    write_file("other", hex_log(battery_log))
+    both = run_command("collect --into e --only note.txt both")
+    expect both.exit_code == 1
+    expect both.stdout == "9ff05e61a42a359b note.txt: solved, in {second_path}\n{note_line(2)}"
+    expect read_file(second_path) == "hello again\n"
+    expect read_file("e/2f6029b30e8e37ad/log.txt") is none
+
+    expect run_command("collect --into e --only note.txt other") == CommandResult {
+      exit_code: 1,
+      stdout: "nothing was found for note.txt\n",
+      stderr: "other: 4 valid frames in hex, 0 lines skipped\n",
+    }
+
+    expect run_command("collect --into e --only 'Zürich 1.jpg' log.txt") == CommandResult {
+      exit_code: 1,
+      stdout: "nothing was found for Zürich 1.jpg\n",
+      stderr: "log.txt: 0 valid frames, 39 bytes skipped\n",
+    }
+  })
+}
+
+test "--only refuses a name that encode would, and nothing is written" with scenarios {
+  name = each("e/note.txt", "", ".", "..", "a\\b", "a\tb", "n".repeat(256))
+  with_tool(() => {
+    write_file("both", hex_log(second_note + battery_log + orbit_note[..3]))
+    expect run_command("encode log.txt -o a --name '{name}'").exit_code == 2
+
+    outcome = run_command("collect --into e --only '{name}' both")
+    expect outcome.exit_code == 2 and outcome.stdout == "" and outcome.stderr.contains("--only")
+    expect run_command("collect --into e") == trouble("\"e\": no such file or folder")
+  })
+}
+
+const collect_log = "collect --into d --only log.txt"
+const not_found_line = "nothing was found for log.txt\n"
+
+test "--only keeps frames that have no announcement yet, and doesn't report them" with scenarios {
+  with_tool(() => {
+    record("mixtures", 0, 14)
+    record("announcement", 0, 0)
+    early = run_command("{collect_log} -", input: bytes_of("mixtures")[1..])
+    expect (early.exit_code, early.stdout) == (1, not_found_line)
+    expect run_command(collect_log) == CommandResult { exit_code: 1, stdout: not_found_line }
+
+    late = run_command("{collect_log} announcement -", input: hex_log(orbit_note[1..]))
+    expect (late.exit_code, late.stdout) == (0, solved_line)
+    expect read_file(solved_path) == log_text
+  })
+}

@@ -2,7 +2,7 @@
 import bytes { Bytes }
 import sha256
 import ./cross_check
-import ./description { Description, Version }
+import ./description { Description, Name, Version }
 import ./equation { Block }
 import ./frame { Frame, Mixture }
 import ./solver { Solver }
@@ -36,6 +36,9 @@ pub type SolvedFile { pub readonly description: Description, pub readonly conten
 
 // Two different files have been announced under one version.
 pub data VersionClash {}
+
+// Whether a run wants a version. If it wants only one name, it takes an announcement to tell.
+pub type Interest = wanted | unwanted | undecided
 
 pub Transfer is Bytes { is_saved = true }
 pub Attempt is Bytes
@@ -222,6 +225,26 @@ pub fn Transfer.new(version: Version) -> Transfer {
   claim every sent: Original { result.stage.is_true_of(sent) }
 
   Transfer { version, stage: :unannounced(Set()) }
+}
+
+// Goes by this version's announcements, earlier or in these frames. If they clash, one with the
+// name is enough, so that the clash is reported.
+pub fn Transfer.interest(self, frames: [Frame], only: Name?) -> Interest {
+  name = only else return :wanted
+  var interest = Interest.undecided
+  if @stage.description() is some(earlier) {
+    if earlier.name == name { return :wanted }
+    interest = :unwanted
+  }
+
+  for heard in frames {
+    if heard is :announcement(announced) and announced.version() == @version {
+      if announced.name == name { return :wanted }
+      interest = :unwanted
+    }
+  }
+
+  interest
 }
 
 // A version is only the start of a hash, so a sender can make two files that share one.
