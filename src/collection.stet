@@ -6,7 +6,7 @@ import io
 import system { components_of }
 import ./description { Name, Version }
 import ./frame { Frame }
-import ./transfer { SolvedFile, Transfer }
+import ./transfer { Interest, SolvedFile, Transfer }
 
 const progress_suffix = ".progress"
 
@@ -34,6 +34,16 @@ pub spec fn is_below(path: Path, folder: Path, names: [List<u8>]) -> Bool {
 // Lists the versions that have progress in the folder.
 pub fn versions(folder: Path) -> List<Version> {
   io.list_names(folder).filter_map(name => Version.from_hex(try name.strip_suffix(progress_suffix)))
+}
+
+// Tells whether a version is wanted, without waiting for a run that's adding to it. Such a run may
+// announce it meanwhile, so `revisit` and `add` look again.
+pub fn interest(folder: Path, version: Version, frames: [Frame], only: Name?) -> Interest {
+  if only is none { return :wanted }
+
+  // Progress that can't be read gives no name. `revisit` and `add` say what's wrong with it.
+  saved = load(folder, version) catch _ { Transfer.new(version) }
+  saved.interest(frames, only)
 }
 
 // Returns a version's progress, with no new frames. An earlier release may have kept mixtures that

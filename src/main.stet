@@ -243,11 +243,18 @@ fn collect_live(
 }
 
 fn save_and_report(versions: [Version], heard: Heard, folder: Path, only: Name?) -> u8 {
-  var lines = List<Text>(), exit_code = exit_done
+  var lines = List<Text>(), exit_code = exit_done, not_found_code = exit_unsolved
   for version in versions {
+    interest = collection.interest(folder, version, heard.get(version) else [], only)
+    if interest is :unwanted { continue }
+
     // Trouble with one version doesn't hold up the others.
     outcome = collect_version(folder, version, heard, only) catch e {
-      if e is not PassedOver(_) { exit_code = io.report(exit_trouble, "satpass: {e}") }
+      if e is PassedOver(_) { continue }
+
+      // A version with no known name matters only if the wanted one isn't found elsewhere.
+      code = io.report(exit_trouble, "satpass: {e}")
+      if interest is :wanted { exit_code = code } else { not_found_code = code }
       continue
     }
 
@@ -262,7 +269,7 @@ fn save_and_report(versions: [Version], heard: Heard, folder: Path, only: Name?)
       none => "no valid frames were found"
     })
 
-    exit_code = exit_unsolved
+    exit_code = not_found_code
   }
 
   // Printing comes last, since a closed pipe ends the program.

@@ -837,3 +837,39 @@ test "--only keeps frames that have no announcement yet, and doesn't report them
     expect read_file(solved_path) == log_text
   })
 }
+
+test "another file's damaged progress doesn't fail a run with --only" with scenarios {
+  with_tool(() => {
+    record("pass", 0, 14)
+    write_file("note", hex_log(orbit_note))
+    write_file(progress_path, "damaged")
+    solved = "{note_version} note.txt: solved, in d/{note_version}/note.txt\n"
+    expect run_command("collect --into d --only note.txt pass note") == CommandResult {
+      stdout: solved,
+      stderr: "pass: 15 valid frames, 0 bytes skipped\nnote: 6 valid frames in hex, 0 lines skipped\n",
+    }
+
+    // Here nothing says that it's another file's.
+    expect run_command("collect --into d --only note.txt")
+      == CommandResult { stdout: solved, stderr: damage_message }
+    expect read_file(progress_path) == "damaged"
+  })
+}
+
+test "damaged progress fails a run with --only if it may hide the wanted file" with scenarios {
+  with_tool(() => {
+    record("pass", 0, 14)
+    _ = run_command("encode log.txt -o second_version")
+    write_file(progress_path, "damaged")
+    expect run_command(collect_log)
+      == CommandResult { exit_code: 2, stdout: not_found_line, stderr: damage_message }
+
+    unannounced = run_command("{collect_log} -", input: bytes_of("pass")[1..])
+    expect (unannounced.exit_code, unannounced.stdout) == (2, not_found_line)
+
+    announced = run_command("{collect_log} pass {each("", "second_version")}")
+    expect announced.exit_code == 2 and announced.stderr.ends_with(damage_message)
+    expect not announced.stdout.contains(not_found_line)
+    expect read_file(progress_path) == "damaged"
+  })
+}
