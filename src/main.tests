@@ -873,3 +873,143 @@ test "damaged progress fails a run with --only if it may hide the wanted file" w
     expect read_file(progress_path) == "damaged"
   })
 }
+
+// Each file is sent in blocks of 4 bytes.
+table Broadcast | file_name: Str | contents: Str {
+  first_log     | "log.txt"      | "all is well"
+  second_log    | "log.txt"      | "panel hot"
+  capital_log   | "Log.txt"      | "all is well"
+  longer_name   | "log.txt.1"    | "low"
+  star          | "*"            | ""
+}
+
+data Burst { sent: Broadcast, first_seed: u8, count: FrameCount, is_announced: Bool }
+type Bursts = List<Burst> where it.size <= 6
+
+fn Broadcast.encoder(self) -> Encoder {
+  Encoder.new(Name.of(@file_name) else panic("the name is plain"), @contents, 4)
+}
+
+fn recording_of(bursts: [Burst], format: Format) -> List<u8> {
+  var frames = List<Frame>()
+  for burst in bursts {
+    source = burst.sent.encoder()
+    if burst.is_announced { frames.push(:announcement(source.description)) }
+    for at in 0..burst.count {
+      frames.push(
+        :mixture(source.description.version(), source.mixture(u32(burst.first_seed + at)))
+      )
+    }
+  }
+
+  frames.flat_map(sent => format.write(sent))
+}
+
+// Empties the folder d, and returns what it had.
+fn take_folder() -> Map<Text, List<u8>> {
+  var files = Map<Text, List<u8>>()
+  main_host().edit_disk(disk => {
+    for path, contents in disk.files {
+      if path.starts_with("d/") { files[path] = contents }
+    }
+
+    disk.files.retain((path, _) => not files.has(path))
+  })
+
+  files
+}
+
+test "--only acts as a plain run would if the other names had never been sent" (
+  earlier: Bursts,
+  pass: Bursts,
+  wanted: Broadcast,
+  format: Format,
+) with scenarios {
+  name = wanted.file_name
+  announced = (earlier + pass).filter(burst => burst.is_announced).map(burst => burst.sent)
+  kept = pass.filter(burst => burst.sent.file_name == name or not announced.has(burst.sent))
+  with_tool(() => {
+    write_file("earlier", recording_of(earlier, format))
+    _ = run_command("collect --into d earlier")
+    plain = run_command("collect --into d -", input: recording_of(kept, format))
+    lines = plain.stdout.lines().filter(line => line.contains(" {name}: "))
+    expected_files = take_folder()
+
+    _ = run_command("collect --into d earlier")
+    outcome = run_command("collect --into d --only '{name}' -", input: recording_of(pass, format))
+    expect take_folder() == expected_files
+    if lines.is_empty() {
+      expect (outcome.exit_code, outcome.stdout) == (1, "nothing was found for {name}\n")
+    } else {
+      expect outcome.stdout.lines() == lines
+      expect outcome.exit_code == if lines.all(line => line.contains("solved")) { 0 } else { 1 }
+    }
+  })
+}
+
+test "--only neither solves nor writes out another file that the folder has" with scenarios {
+  saved = each(early_progress, held_up_progress, solved_progress)
+  with_tool(() => {
+    record("pass", 0, 14)
+    write_file(progress_path, saved)
+    outcome = run_command("collect --into d --only log {each("", "pass")}")
+    expect (outcome.exit_code, outcome.stdout) == (1, "nothing was found for log\n")
+    expect bytes_of(progress_path) == saved
+    expect take_folder().size == 1
+  })
+}
+
+test "--only applies to a stopped pass, and to the recordings on each side of it" with scenarios {
+  with_tool(() => {
+    record_in(:hex, "pass", 0, 14)
+    write_file("note", hex_log(orbit_note))
+    live = concat([hex_log(second_note), bytes_of("pass")])
+    stopped = stop_command("{collect_log} note - note", live, each(:int, :term, :hup))
+    expect (stopped.exit_code, stopped.stdout) == (0, solved_line)
+    expect take_folder().keys().sorted() == [progress_path, solved_path]
+  })
+}
+
+test "a run with --only takes turns with one that announces its frames" with scenarios {
+  with_tool(() => {
+    record("pass", 0, 14)
+    record("announcement", 0, 0)
+    write_file("mixtures", bytes_of("pass")[1..])
+    first = "collect --into d --only {each("log.txt", "note.txt")} mixtures"
+    check_concurrent(first, "collect --into d announcement", reads: ["collect --into d"])
+  })
+}
+
+test "whatever fails, a run with --only exits with 0 only once its file is kept" with scenarios {
+  with_collection_begun(() => {
+    write_file("mixtures", bytes_of("long")[1..])
+    write_file("note", hex_log(orbit_note))
+    check_all_or_nothing("{collect_log} note mixtures", reads: ["collect --into d"])
+  })
+}
+
+// "hello\n" has one version under either of these names.
+const twin_names: List<Text> = ["f9b6da7cedfa899b", "4c376b39bbccf9b1"]
+
+test "--only reports a clash just if either file has the name, and writes neither" with scenarios {
+  name = each(twin_names + ["log.txt"])
+  (earlier, recordings) = each(("a", "b"), ("log.txt", "a b"))
+  with_tool(() => {
+    write_file("hello", "hello\n")
+    _ = run_command("encode hello --name {twin_names[0]} -o a")
+    _ = run_command("encode hello --name {twin_names[1]} -o b")
+    _ = run_command("collect --into d {earlier}")
+    var progress = take_folder()
+    progress.retain((path, _) => path.ends_with(".progress"))
+    for path, contents in progress { write_file(path, contents) }
+
+    outcome = run_command("collect --into d --only {name} {recordings}")
+    expect take_folder() == progress
+    if twin_names.has(name) {
+      expect outcome.exit_code == 2
+      expect outcome.stdout == clash_line.replace(twin_version, "f4c9b7e49adf079c")
+    } else {
+      expect (outcome.exit_code, outcome.stdout) == (1, not_found_line)
+    }
+  })
+}

@@ -43,6 +43,14 @@ expect_exit 0 "$PROGRAM" collect --into stations station.log
 expect_text err 'station.log: 64 valid frames in hex, 0 lines skipped'
 cmp log.txt stations/*/log.txt
 
+seq 1 100 > note.txt
+"$PROGRAM" encode note.txt -o - | cat pass1 - > mixed
+expect_exit 0 "$PROGRAM" collect --into notes --only note.txt mixed
+cmp note.txt notes/*/note.txt
+[ "$(ls -A notes | wc -l)" -eq 2 ]
+expect_exit 1 "$PROGRAM" collect --into notes --only log.txt
+expect_text out 'nothing was found for log.txt'
+
 # A link that's been planted in the collection can't lead a write out of it.
 version=$(basename downlink/*.progress .progress)
 mkdir outside

@@ -21,6 +21,12 @@ for format in kiss hex; do
   round_trip "photo-$format" 1000000 --format "$format"
 done
 
+# --only spends no time on another file, though this one would take minutes to solve.
+head -c 35000 /dev/urandom > slow
+"$PROGRAM" encode slow -o slow.stream --block-size 1 -n 35040
+"$PROGRAM" encode empty -o - |
+  timeout -s KILL 30 "$PROGRAM" collect --into collected --only empty slow.stream -
+
 # The guess takes time in step with the size, even if it's all separators, escapes or short runs.
 for pattern in '\xc0' '\n' '\xdb' '0' '00,' '1ACFFC1D'; do
   python3 -c "open('odd', 'wb').write(b'$pattern' * 10_000_000)"
