@@ -49,6 +49,8 @@ pub fn interest(folder: Path, version: Version, frames: [Frame], only: Name?) ->
 // Returns a version's progress, with no new frames. An earlier release may have kept mixtures that
 // only this one can solve the file from. Nothing is written unless that's so.
 pub fn revisit(folder: Path, version: Version, only: Name?) -> Transfer {
+  claim if succeeds { result.interest([], only) is not :unwanted }
+
   progress = load(folder, version)
   if progress.interest([], only) is :unwanted { fail PassedOver {} }
   if progress.can_solve_from_stretch() { add(folder, version, [], only) } else { progress }
@@ -62,6 +64,7 @@ fn load(folder: Path, version: Version) -> Transfer {
 // Adds frames to a version's saved progress. Other runs that add to it wait their turn.
 pub fn add(folder: Path, version: Version, frames: [Frame], only: Name?) -> Transfer {
   claim if succeeds { result.version == version and result.agrees_with(frames) }
+  claim if succeeds { result.interest([], only) is not :unwanted }
 
   // Frames that clash among themselves are refused before even the folder is made.
   var latest = Transfer.new(version)

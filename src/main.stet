@@ -177,7 +177,8 @@ fn collect_version(folder: Path, version: Version, heard: Heard, only: Name?) ->
 
 fn collect(recordings: [cli.FileOrDash], format: Format?, folder: Path, only: Name?) -> u8 {
   // Nothing is made but the folder, and VERSION.progress, VERSION/ and VERSION/NAME in it. Only
-  // progress is ever replaced, and only a file that has its announced digest is written out.
+  // progress is ever replaced, and only a file that has its announced digest is written out. With
+  // --only, it has to have that name too.
   claim never uses files except [files.read, io.make_folders, io.update, io.save_new]
   claim before io.make_folders(path, _) {
     path == folder or any version: Version { is_below(path, folder, [version.hex().bytes]) }
@@ -191,7 +192,14 @@ fn collect(recordings: [cli.FileOrDash], format: Format?, folder: Path, only: Na
     any file: SolvedFile {
       is_below(path, folder, [file.description.version().hex().bytes, file.description.name.bytes])
         and contents == file.contents
+        and (only is none or only == file.description.name)
     }
+  }
+
+  // A file with another name takes in no frames, and isn't solved.
+  claim before Transfer.hear(progress, frames) { progress.interest(frames, only) is not :unwanted }
+  claim before Transfer.can_solve_from_stretch(progress) {
+    progress.interest([], only) is not :unwanted
   }
 
   // Every frame that's found is listed under its own version.

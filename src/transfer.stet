@@ -230,6 +230,13 @@ pub fn Transfer.new(version: Version) -> Transfer {
 // Goes by this version's announcements, earlier or in these frames. If they clash, one with the
 // name is enough, so that the clash is reported.
 pub fn Transfer.interest(self, frames: [Frame], only: Name?) -> Interest {
+  claim (result is :wanted)
+    == (only is none or any file: Description { @is_told_of(file, frames) and only == file.name })
+
+  // Frames are never passed over for lack of an announcement.
+  claim (result is :undecided)
+    == (only is not none and every file: Description { not @is_told_of(file, frames) })
+
   name = only else return :wanted
   var interest = Interest.undecided
   if @stage.description() is some(earlier) {
@@ -272,6 +279,11 @@ pub fn Transfer.hear(edit self, frames: [Frame]) {
 
   // No other file is ever taken for one that was announced.
   claim if succeeds { @agrees_with(frames) }
+  claim every file: Description {
+    if succeeds {
+      (@stage.description() == file) == (old self).is_told_of(file, frames)
+    }
+  }
 
   // The frames are refused just if they bring a second file's announcement, and none is then kept.
   claim fails == (old self).is_told_of_two_files(frames)
