@@ -34,6 +34,27 @@ The time to solve a file grows with about the cube of its number of blocks. With
 of 232 bytes, 1 MB takes half a second, 4 MB about 15 seconds and 8 MB three minutes. So give a
 large file a `--block-size` that keeps it under some 10,000 blocks.
 
+### Just one file
+
+`collect --only NAME` collects the versions that are announced with exactly that name, in this run's
+recordings or in the folder. Here, a pass has all of `note.txt` and a part of `log.txt`:
+
+    $ seq 1 100 > note.txt
+    $ satpass encode note.txt -o - | cat pass1 - > mixed
+    88fad796f7086d15 note.txt: 44 mixtures of 2 blocks; the next seed is 44
+    $ satpass collect --into notes --only note.txt mixed
+    mixed: 108 valid frames, 193 bytes skipped
+    88fad796f7086d15 note.txt: solved, in notes/88fad796f7086d15/note.txt
+    $ satpass collect --into notes --only log.txt
+    nothing was found for log.txt
+
+The report and the exit code cover just that name, so the first run exits with 0 and the second with
+1. A file with another name isn't saved, solved or written out, and what the folder has of it stays
+as it is. The folder doesn't remember the option.
+
+Frames whose version has no announcement yet may be the file that you want, so they're still saved,
+though they aren't reported on.
+
 ### KISS and hex
 
 Those two passes were raw, which is just the frames' bytes. `collect` also reads KISS from a modem,
@@ -79,7 +100,7 @@ announcement that differs from the saved one, or from another in that run, it ex
     VERSION: two different files share this version; collect them into separate folders
 
 It keeps none of that version's frames, and makes or changes nothing of that version's in the folder.
-Other versions go on as usual.
+Other versions go on as usual. A run with `--only` says nothing of it if neither file has that name.
 
 Mixtures that are heard without their own announcement can't be told apart. They're taken for those
 of the file that's announced in the folder, and the run reports on that file. They can hold it up as
@@ -172,7 +193,7 @@ Telling files apart:
 - Taking in a version's frames is refused just if they and its progress hold two different
   announcements. The progress then stays as it was.
 
-Taking in a version's frames, unless they're refused:
+Taking in a version's frames, unless they're refused, or passed over by `--only`:
 - No mixture that's marked with another version is kept. Every one of the right size is kept until the
   file is solved, even before the announcement. A solved file then stays as it is.
 - If none of the version's frames is wrong, the file is solved as soon as it's been announced and no
@@ -187,6 +208,12 @@ Taking in a version's frames, unless they're refused:
 - The count never goes back, and rises by no more than the number of frames.
 - No recording can crash or hang this step or the search of raw bytes for frames. That sets no limit
   on their time, or on the memory that this step takes.
+
+With `--only`:
+- No file with another name is written out.
+- Given a version's progress and frames, it's wanted just if one of their announcements has the name.
+  It counts as another file just if it has an announcement and none has the name, and it then takes
+  in no frames and isn't solved. Without `--only`, every version is wanted.
 
 Writing:
 - `collect` asks to make only its folder, and `VERSION.progress`, `VERSION/` and `VERSION/NAME` in it.
@@ -213,6 +240,9 @@ Writing:
   recordings are compared with a second implementation of the formats.
 - That a signal ends a live pass, and keeps every whole frame that had been read. That's tested on
   generated passes, and with real signals, pipes and a terminal.
+- That `--only` reports on each version that's wanted, with the right exit code, saves frames that
+  have no announcement yet, and leaves other files in the folder as they were. Generated passes are
+  compared with plain runs that never hear the other files.
 - That a refusal is reported, and leaves the folder as it was.
 - Which blocks a seed selects, the zeros in the last block, and how a version is worked out. These,
   the frames and the progress after each lossy pass are compared with a second implementation of the
