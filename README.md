@@ -159,61 +159,65 @@ radio header or several frames, or be cut short, but no frame spans two.
 
 The proofs hold for every input, if there's memory for it. `stet prove --list-claims` lists them.
 
+Below, a mixture is *right* if it holds the blocks that its seed selects. Mixtures are *enough* if
+no other blocks would give them. The *count* is the number of independent frames, and it's *full*
+once it equals the number of blocks.
+
 ### Proved
 
 Sending:
-- Every frame that `encode` makes is true of the file that it read. Joining the blocks that a file was
-  cut into gives that file back.
+- Every announcement and mixture that `encode` makes is right for the file that it read. Joining
+  the blocks that a file was cut into gives that file back.
 - A file is cut into as few blocks as will hold it, and that's refused only if it takes over 65,535.
 - A frame is written in the layout above, and reads back as the same frame.
 
 Finding frames:
-- Every valid frame in a raw recording is found, whatever is around it, unless it's wholly inside
-  another or starts inside two others. The exception is an undamaged stream, which is an
-  announcement and then only valid frames, end to end. That gives those frames, and none that lies
-  across them.
+- A raw recording that's an announcement and then only valid frames, end to end, gives just those
+  frames. In any other, every valid frame is found, unless it's wholly inside another valid frame or
+  starts inside two.
 - Nothing is found that isn't there, and what's found adds up to at most twice the size of a raw
   recording.
-- Each frame that a recording gives, in the format that it's read in, is listed under its own
-  version.
+- Each frame that's found is filed under its own version.
 
 Formats:
+- A recording is read in the format that `--format` gives, or else in the one whose valid frames add
+  up to the most bytes. That may not be the one that it was written in, if it mixes formats or its
+  file was made to fool the guess. The next three rules are about a recording that's read in its own
+  format.
 - KISS and hex are written and read as described above, and the skipped packets and lines are
   counted that way too.
-- Any frames that start with an announcement, written in a format, read back in that format as
-  exactly those frames, whatever they hold. They're the same frames in each format, so what's proved
-  below about duplicates holds across formats.
-- In KISS or hex, whatever is between two separators has no effect on the frames before and after
-  them. A separator that's lost joins two packets or lines into one.
-- A recording is read in the format that's given, or else in the one that the rule above picks.
+- A stream that starts with an announcement reads back as exactly its frames, whatever they hold.
+  So a frame that's heard again in another format is just a duplicate.
+- Damage inside one packet or line costs no frame in another. A separator that's lost joins two
+  packets or lines into one.
 
-Telling files apart:
-- If a version's frames have a file's announcement, the progress that's then reported on is that
-  file's.
-- Taking in a version's frames is refused just if they and its progress hold two different
-  announcements. The progress then stays as it was.
+Two files that share a version:
+- A run that hears a file's announcement reports on no other file under that version.
+- A version's new frames are refused exactly when they bring a second, different announcement. Its
+  progress then stays as it was.
 
-Taking in a version's frames, unless they're refused, or passed over by `--only`:
-- No mixture that's marked with another version is kept. Every one of the right size is kept until the
-  file is solved, even before the announcement. A solved file then stays as it is.
-- If none of the version's frames is wrong, the file is solved as soon as it's been announced and no
-  other blocks would give the same mixtures. It's then exactly the file that was sent.
-- Wrong frames can't spoil a file for good, whatever their errors. Once the count is full, the file is
-  solved if the mixtures that are kept after the last wrong one are enough by themselves. It's also
-  solved if the kept mixtures have an unbroken stretch of right ones that can be cut into two parts,
-  each enough by itself.
-- Duplicates leave the count as it was. So do mixtures that follow from the kept ones, as long as those
-  don't contradict each other. On that condition, the count depends only on what the mixtures say
-  about the file, and not on their order, their repeats or how they're split into passes.
-- The count never goes back, and rises by no more than the number of frames.
-- No recording can crash or hang this step or the search of raw bytes for frames. That sets no limit
-  on their time, or on the memory that this step takes.
+Collecting, unless the frames are refused like that or passed over by `--only`:
+- A version keeps no mixture that's marked with another. It keeps every one of its own that has the
+  right size until the file is solved, even before the announcement. A solved file then stays as it
+  is.
+- If none of the version's frames is wrong, the file is solved as soon as it's been announced and
+  its mixtures are enough. It's then exactly the file that was sent.
+- If some mixtures are wrong, the file is still solved once the count is full and the kept ones end
+  with enough right ones. It's also solved if they have an unbroken stretch of right ones that can
+  be cut into two parts, each enough by itself. A mixture is kept only where it was first heard, so
+  this can take new seeds: hearing the same ones again doesn't help.
+- Duplicates leave the count as it was. As long as the kept mixtures don't contradict each other, so
+  do mixtures that follow from them, and the count doesn't depend on their order or on how they're
+  split into passes.
+- Once a file is announced, its count never goes back, and each new frame adds at most one.
+- No frames can crash or hang the solver, and no raw recording can crash or hang the search for
+  frames. Either may still be slow, and solving may run out of memory.
 
 With `--only`:
 - No file with another name is written out.
-- Given a version's progress and frames, it's wanted just if one of their announcements has the name.
-  It counts as another file just if it has an announcement and none has the name, and it then takes
-  in no frames and isn't solved. Without `--only`, every version is wanted.
+- A version that's announced only with another name takes in no frames and isn't solved.
+- No other version is mistaken for one of those, even if it has no announcement yet. Without
+  `--only`, none is.
 
 Writing:
 - `collect` asks to make only its folder, and `VERSION.progress`, `VERSION/` and `VERSION/NAME` in it.
@@ -235,18 +239,21 @@ Writing:
 - That `collect` scans every recording, hands each version its list of frames, writes out a solved
   file and prints the count that it has. That `encode` writes the frames that its options ask for,
   starting with an announcement.
-- That both commands pass on `--format`, that the reports, exit codes and saved progress don't
-  depend on the format, and that no KISS or hex can crash or hang `collect`. Damaged and mixed
-  recordings are compared with a second implementation of the formats.
+- That `--format` and `--only` get from the command line to the proved code.
+- That the reports, exit codes and saved progress don't depend on the format, and that no KISS or
+  hex can crash or hang `collect`. Damaged and mixed recordings are compared with a second
+  implementation of the formats.
 - That a signal ends a live pass, and keeps every whole frame that had been read. That's tested on
   generated passes, and with real signals, pipes and a terminal.
-- That `--only` reports on each version that's wanted, with the right exit code, saves frames that
+- That `--only` reports on each version with that name, with the right exit code, saves frames that
   have no announcement yet, and leaves other files in the folder as they were. Generated passes are
   compared with plain runs that never hear the other files.
-- That a refusal is reported, and leaves the folder as it was.
+- That two files that share a version are reported, and leave the folder as it was.
 - Which blocks a seed selects, the zeros in the last block, and how a version is worked out. These,
   the frames and the progress after each lossy pass are compared with a second implementation of the
   format.
 - Finding a frame that's wrong although its checksum is right, from just a few spare ones. That the
   count is right while such a one is kept, and that mixtures are kept in the order first heard.
-- The number of bytes skipped, and refusing a name that could upset a terminal.
+- The number of bytes skipped.
+- That ordinary names are accepted, and those that could upset a terminal are refused. An
+  announcement with a refused name isn't a valid frame, so no proof above says that it's found.
