@@ -390,9 +390,6 @@ test "a stopped pass is kept even if a later recording can't be read" with scena
     record("pass", 0, 2)
     record("more", 2, 12)
     command = "collect --into d - missing more"
-    expect run_command(command, input: bytes_of("pass")).exit_code == 2
-    expect read_file_bytes(progress_path) is none
-
     expect stop_command(command, bytes_of("pass"), each(:int, :term, :hup)) == CommandResult {
       exit_code: 2,
       stdout: solved_line,
@@ -1011,5 +1008,32 @@ test "--only reports a clash just if either file has the name, and writes neithe
     } else {
       expect (outcome.exit_code, outcome.stdout) == (1, not_found_line)
     }
+  })
+}
+
+test "a recording that can't be read ends the run only before a live one" with scenarios {
+  solved = "{note_version} note.txt: solved, in d/{note_version}/note.txt\n"
+  missing = "satpass: \"mistyped\": no such file or folder\n"
+  rest_counts = "rest: 2 valid frames in hex, 0 lines skipped\n"
+  with_tool(() => {
+    write_file("rest", hex_log(orbit_note[4..]))
+    expect run_command("collect --into d - mistyped", input: hex_log(orbit_note[..4]))
+      == CommandResult {
+        exit_code: 2,
+        stdout: note_line(3),
+        stderr: "-: 4 valid frames in hex, 0 lines skipped\n{missing}",
+      }
+
+    expect run_command("collect --into d rest mistyped -", input: bytes_of("rest"))
+      == CommandResult { exit_code: 2, stderr: rest_counts + missing }
+    expect run_command("collect --into d") == CommandResult { exit_code: 1, stdout: note_line(3) }
+
+    expect run_command("collect --into d - mistyped rest", input: "static\n") == CommandResult {
+      exit_code: 2,
+      stdout: solved,
+      stderr: "-: 0 valid frames, 7 bytes skipped\n{missing}{rest_counts}",
+    }
+
+    expect run_command("collect --into d") == CommandResult { stdout: solved }
   })
 }

@@ -4,6 +4,8 @@ import fcntl
 import os
 import pty
 import random
+import socket
+import struct
 import subprocess
 import termios
 import time
@@ -49,8 +51,8 @@ def feed(process, recording):
     wait_for_unread(process.stdin, 0)
 
 
-def expect_first_pass_kept(process, folder):
-    assert process.wait(60) == 1, (folder, process.returncode)
+def expect_first_pass_kept(process, folder, exit_code=1):
+    assert process.wait(60) == exit_code, (folder, process.returncode)
     assert process.stdout.read() == FIRST_REPORT, folder
     assert run("collect", "--into", folder).stdout == FIRST_REPORT, folder
 
@@ -126,6 +128,27 @@ def check_hang_up(folder):
     assert b" 3 of 103 " in run("collect", "--into", folder).stdout
 
 
+def connection():
+    with socket.create_server(("127.0.0.1", 0)) as server:
+        return socket.create_connection(server.getsockname()), server.accept()[0]
+
+
+def reset_on_close(sender):
+    sender.setsockopt(socket.SOL_SOCKET, socket.SO_LINGER, struct.pack("ii", 1, 0))
+
+
+def check_reset(folder):
+    sender, source = connection()
+    sender.sendall(pass1)
+    wait_for_unread(source, len(pass1))
+    process = start(folder, stdin=source)
+    wait_for_unread(source, 0)
+    reset_on_close(sender)
+    sender.close()
+    expect_first_pass_kept(process, folder, exit_code=2)
+    assert b'satpass: "standard input": ' in process.stderr.read()
+
+
 def start_stuck(folder, recordings):
     """Returns a run that's waiting for a named pipe, and that pipe's other end."""
     process = start(folder, recordings)
@@ -172,5 +195,6 @@ for number in range(20):
 check_open_pipe("background", SIGINT, ignored=SIGINT)  # A script's `&` starts it like this.
 check_reader_ends_too("reader")
 check_hang_up("hang-up")
+check_reset("reset")
 check_slow_finish("slow")
 check_second_ctrl_c("second")
