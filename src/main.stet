@@ -233,6 +233,12 @@ fn collect_live(
   folder: Path,
   only: Name?,
 ) -> u8 {
+  // However a live recording ends, what it gave is searched, and the run goes on to save.
+  claim LivePass.read never failed
+  claim after LivePass.read returned contents {
+    take_in(recording: contents) called and save_and_report called
+  }
+
   var exit_code = exit_done
   for recording in recordings {
     contents = {

@@ -1,15 +1,17 @@
 #!/usr/bin/env python3
-# Stops live passes of the built program with real signals, pipes and terminals.
+# Ends live passes of the built program with real signals, pipes, connections and terminals.
 import fcntl
 import os
 import pty
 import random
+import re
 import socket
 import struct
 import subprocess
 import termios
 import time
 import tty
+from pathlib import Path
 from signal import SIG_DFL, SIG_IGN, SIGCONT, SIGHUP, SIGINT, SIGSTOP, SIGTERM, signal
 from subprocess import PIPE
 
@@ -149,6 +151,53 @@ def check_reset(folder):
     assert b'satpass: "standard input": ' in process.stderr.read()
 
 
+def open_link(kind):
+    """Returns the descriptors that a receiver writes to, and that the program reads."""
+    if kind == "pipe":
+        return os.pipe()[::-1]
+    if kind == "line":
+        receiver, line = pty.openpty()
+        tty.setraw(line)
+        return receiver, line
+    sender, source = connection()
+    if kind == "reset":
+        reset_on_close(sender)
+    return sender.detach(), source.detach()
+
+
+def files_in(folder):
+    paths = Path(folder).rglob("*")
+    return {path.relative_to(folder): path.read_bytes() for path in paths if path.is_file()}
+
+
+def check_live_pass(kind, stop, later):
+    """However a pass ends, it counts just as it would from an ordinary file."""
+    folder = "-".join([kind, stop.name if stop else "closed", *later])
+    heard = pass1[: random.Random(folder).randrange(1, 4000)]  # A terminal holds only 4,095 bytes.
+    receiver, source = open_link(kind)
+    os.write(receiver, heard)
+    wait_for_unread(source, len(heard))
+    process = start(folder, ["-", *later], stdin=source)
+    wait_for_unread(source, 0)
+    if stop:
+        process.send_signal(stop)
+        process.wait(60)
+    os.close(receiver)
+    report, errors = process.communicate(timeout=60)
+    os.close(source)
+
+    Path("heard").write_bytes(heard)
+    readable = [each for each in later if os.path.isfile(each)]
+    troubled = [each for each in later if each not in readable]
+    if not stop and kind in ["line", "reset"]:
+        troubled.insert(0, "standard input")
+    plain = run("collect", "--into", f"plain-{folder}", "heard", *readable)
+    assert process.returncode == (2 if troubled else 1), (folder, process.returncode)
+    assert report == plain.stdout, (folder, report)
+    assert files_in(folder) == files_in(f"plain-{folder}"), folder
+    assert re.findall('satpass: "(.*)": ', errors.decode()) == troubled, (folder, errors)
+
+
 def start_stuck(folder, recordings):
     """Returns a run that's waiting for a named pipe, and that pipe's other end."""
     process = start(folder, recordings)
@@ -182,7 +231,13 @@ def check_second_ctrl_c(folder):
 
 pass1 = encode("log.txt", b"".join(b"%d\n" % number for number in range(1, 5001)))[:15000]
 photo = encode("photo", random.Random(0).randbytes(1_000_000))
+run("encode", "log.txt", "-o", "more", "--first-seed", "500", "-n", "5")
+os.mkdir("folder")
 os.mkfifo("stuck")
+for kind in ["pipe", "line", "connection", "reset"]:
+    for stop in [None, *STOP_SIGNALS]:
+        for later in [[], ["missing", "more", "folder"]]:
+            check_live_pass(kind, stop, later)
 for stop in STOP_SIGNALS:
     check_open_pipe(f"open-{stop.name}", stop)
     check_cut_short(f"kiss-{stop.name}", "kiss", stop)
