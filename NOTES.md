@@ -12,7 +12,7 @@
 5. Frames from different versions of a file are never mixed. If two files are announced under one version, the run keeps none of that version's frames. README.md gives the limit, for mixtures that come without their own announcement.
 6. Progress that I've saved is never lost, whether to a crash, a second run at the same time or a damaged recording. It still opens and counts in a later release.
 7. Nothing that I hear can write outside my collection's folder, or replace a file of mine.
-8. Stopping a live pass with one SIGINT, SIGTERM or SIGHUP keeps every whole frame that `collect` had read, even in a packet or line that's cut short.
+8. Every whole frame that's read from a live recording is collected, even in a packet or line that's cut short. That holds whether the recording ends, fails or is stopped by one SIGINT, SIGTERM or SIGHUP, and whatever becomes of the recordings after it.
 9. Whatever `encode` writes in a format, reading it in that format gives back exactly those frames, whatever the file holds.
 10. A frame counts the same in every format, so hearing it again in another never raises my progress.
 11. In a given format, damage inside one packet or line never costs me a frame in another.
@@ -32,7 +32,8 @@
 - A mixture that isn't the announced block size is ignored. So is an announcement that doesn't hash to its version, or whose name is `.` or `..` or has a slash, a backslash or a control character.
 - An announcement's seed is written as 0, and ignored when it's read.
 - A frame that's split between two recordings, packets or lines is lost. One that lies wholly inside another valid frame is taken for that frame's data, and one that starts inside two others is skipped. Two frames that only overlap are both heard, except in an undamaged stream, which is an announcement and then nothing but valid frames, end to end. For rule 9, that gives just those frames.
-- If any recording can't be read, the run exits with 2. It saves nothing, unless a signal has stopped its live pass: rule 8 then comes first, and the recordings that could be read are collected.
+- If any recording can't be read, the run exits with 2. It saves nothing, unless it has come to a live recording: it then collects all that the live ones gave, and the ordinary files that could be read to their end.
+- A live recording that fails up to 200 ms before a signal counts as stopped, and not as failed, since a line that hangs up may do both.
 - A recording with no valid frames isn't an error, and exits with 1.
 - Once a run has begun to read standard input, one signal doesn't end it, even after the input has ended. A second Ctrl-C does. Such a run exits with 2 if the reader of its report has gone. Any other run is ended by a signal or a closed pipe as usual. Under `nohup`, SIGHUP is ignored.
 - Each version is saved by itself. A run that's interrupted can be run again, and trouble with one version doesn't hold up the others.

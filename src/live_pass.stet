@@ -12,6 +12,9 @@ const signal_delay = 200ms
 
 pub type LivePass { signals: read SignalQueue, is_stopped: Bool = false }
 
+// All that a live recording gave, and the failure that ended it, if one did.
+pub data Capture { contents: List<u8> = [], failure: io.Error? = none }
+
 // Runs the rest of a command, which one signal then can't end. That lasts past the end of the
 // input, since a Ctrl-C that ends the receiver can close the pipe before it gets here.
 //
@@ -28,22 +31,23 @@ pub fn with_live_pass(finish: fn(edit LivePass) -> u8) -> u8 {
   exit_code
 }
 
-// Returns all that's read before the input ends or a signal stops the pass.
-pub fn LivePass.read(edit self) -> List<u8> {
-  var recording = List<u8>()
-  if @is_stopped { return recording }
+// Reads until the input ends or fails, or a signal stops the pass.
+pub fn LivePass.read(edit self) -> Capture {
+  claim succeeds  // A failure would drop what had been read.
 
-  var failure: io.Error? = none
+  if @is_stopped { return Capture {} }
+
+  var contents = List<u8>(), failure: io.Error? = none
   (_, signal) =
-    tasks.race(() => read_input(edit recording) catch e { failure = e }, () => @signals.next())
+    tasks.race(() => read_input(edit contents) catch e { failure = e }, () => @signals.next())
 
   @is_stopped = signal is not none
-  if failure is some(e) and not @was_stopped() { fail e }
-  recording
+  if failure is not none and @was_stopped() { failure = none }
+  Capture { contents, failure }
 }
 
 // Whether a signal has come, or comes in a moment.
-pub fn LivePass.was_stopped(edit self) -> Bool {
+fn LivePass.was_stopped(edit self) -> Bool {
   @is_stopped = @is_stopped or @signals.next(wait: signal_delay) is not none
   @is_stopped
 }

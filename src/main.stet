@@ -234,23 +234,23 @@ fn collect_live(
   only: Name?,
 ) -> u8 {
   // However a live recording ends, what it gave is searched, and the run goes on to save.
-  claim LivePass.read never failed
-  claim after LivePass.read returned contents {
-    take_in(recording: contents) called and save_and_report called
+  claim after LivePass.read returned capture {
+    take_in(recording: capture.contents) called and save_and_report called
   }
 
   var exit_code = exit_done
   for recording in recordings {
-    contents = {
-      if recording.path() is some(path) { io.reader(path).read_all() } else { pass.read() }
+    {
+      if recording.path() is some(path) {
+        take_in(edit heard, recording.text(), io.reader(path).read_all(), format)
+      } else {
+        capture = pass.read()
+        take_in(edit heard, recording.text(), capture.contents, format)
+        if capture.failure is some(failure) { fail failure }
+      }
     } catch e {
-      // A pass that was stopped is kept, whatever becomes of the recordings after it.
-      if not pass.was_stopped() { fail e }
       exit_code = io.report(exit_trouble, "satpass: {e}")
-      continue
     }
-
-    take_in(edit heard, recording.text(), contents, format)
   }
 
   max(exit_code, save_and_report(heard.keys(), heard, folder, only))
