@@ -18,6 +18,7 @@ from subprocess import PIPE
 PROGRAM = os.environ["PROGRAM"]
 STOP_SIGNALS = [SIGINT, SIGTERM, SIGHUP]
 FIRST_REPORT = b"5818b710447c1d80 log.txt: 57 of 103 independent frames, 46 more needed\n"
+MANY_FILES = ["./" * 500 + "empty"] * 200  # Their counts are more than a pipe holds.
 
 
 def run(*arguments):
@@ -199,41 +200,41 @@ def check_live_pass(kind, stop, later):
 
 
 def start_stuck(folder, recordings):
-    """Returns a run that's waiting for a named pipe, and that pipe's other end."""
+    """Returns a run that can't get past MANY_FILES until its standard error is read."""
     process = start(folder, recordings)
     if recordings[0] == "-":
         feed(process, pass1)
         process.send_signal(SIGINT)
-    return process, open("stuck", "wb")
+    assert b"valid frames" in process.stderr.readline()
+    return process
 
 
 def check_signal_before_live_pass(folder, recordings, stop):
-    process, pipe = start_stuck(folder, recordings)
-    with pipe:
-        process.send_signal(stop)
-        assert process.wait(60) == -stop, (folder, process.returncode)
+    process = start_stuck(folder, recordings)
+    process.send_signal(stop)
+    assert process.wait(60) == -stop, (folder, process.returncode)
 
 
 def check_slow_finish(folder):
-    process, pipe = start_stuck(folder, ["-", "stuck"])
-    with pipe:
-        time.sleep(6)  # The runtime's usual limit on work after a signal is 5 seconds.
+    process = start_stuck(folder, ["-", *MANY_FILES])
+    time.sleep(6)  # The runtime's usual limit on work after a signal is 5 seconds.
+    assert process.poll() is None
+    process.stderr.read()
     expect_first_pass_kept(process, folder)
 
 
 def check_second_ctrl_c(folder):
-    process, pipe = start_stuck(folder, ["-", "stuck"])
-    with pipe:
-        time.sleep(0.5)  # The runtime takes two that come close together for one.
-        process.send_signal(SIGINT)
-        assert process.wait(60) == -SIGINT, (folder, process.returncode)
+    process = start_stuck(folder, ["-", *MANY_FILES])
+    time.sleep(0.5)  # The runtime takes two that come close together for one.
+    process.send_signal(SIGINT)
+    assert process.wait(60) == -SIGINT, (folder, process.returncode)
 
 
 pass1 = encode("log.txt", b"".join(b"%d\n" % number for number in range(1, 5001)))[:15000]
 photo = encode("photo", random.Random(0).randbytes(1_000_000))
 run("encode", "log.txt", "-o", "more", "--first-seed", "500", "-n", "5")
 os.mkdir("folder")
-os.mkfifo("stuck")
+Path("empty").touch()
 for kind in ["pipe", "line", "connection", "reset"]:
     for stop in [None, *STOP_SIGNALS]:
         for later in [[], ["missing", "more", "folder"]]:
@@ -243,8 +244,8 @@ for stop in STOP_SIGNALS:
     check_cut_short(f"kiss-{stop.name}", "kiss", stop)
     check_cut_short(f"hex-{stop.name}", "hex", stop)
     check_late_signal(f"late-{stop.name}", stop)
-    check_signal_before_live_pass(f"files-{stop.name}", ["stuck"], stop)
-    check_signal_before_live_pass(f"early-{stop.name}", ["stuck", "-"], stop)
+    check_signal_before_live_pass(f"files-{stop.name}", MANY_FILES, stop)
+    check_signal_before_live_pass(f"early-{stop.name}", [*MANY_FILES, "-"], stop)
 for number in range(20):
     check_feeder_ends_too(f"feeder{number}")
 check_open_pipe("background", SIGINT, ignored=SIGINT)  # A script's `&` starts it like this.
