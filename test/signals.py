@@ -152,6 +152,23 @@ def check_reset(folder):
     assert b'satpass: "standard input": ' in process.stderr.read()
 
 
+def check_named_pipe(folder):
+    process = start(folder, ["second"])
+    with open("second", "wb", buffering=0) as pipe:
+        pipe.write(pass1)
+        wait_for_unread(pipe, 0)
+        process.send_signal(SIGINT)
+        expect_first_pass_kept(process, folder)
+
+
+def check_second_receiver(folder):
+    process = start(folder, ["-", "second"])
+    feed(process, pass1)
+    process.send_signal(SIGINT)
+    expect_first_pass_kept(process, folder, exit_code=2)
+    assert b'satpass: "second": ' in process.stderr.read()
+
+
 def open_link(kind):
     """Returns the descriptors that a receiver writes to, and that the program reads."""
     if kind == "pipe":
@@ -235,6 +252,7 @@ photo = encode("photo", random.Random(0).randbytes(1_000_000))
 run("encode", "log.txt", "-o", "more", "--first-seed", "500", "-n", "5")
 os.mkdir("folder")
 Path("empty").touch()
+os.mkfifo("second")
 for kind in ["pipe", "line", "connection", "reset"]:
     for stop in [None, *STOP_SIGNALS]:
         for later in [[], ["missing", "more", "folder"]]:
@@ -252,5 +270,7 @@ check_open_pipe("background", SIGINT, ignored=SIGINT)  # A script's `&` starts i
 check_reader_ends_too("reader")
 check_hang_up("hang-up")
 check_reset("reset")
+check_named_pipe("named")
+check_second_receiver("two-receivers")
 check_slow_finish("slow")
-check_second_ctrl_c("second")
+check_second_ctrl_c("twice")
