@@ -1,6 +1,7 @@
 #!/usr/bin/env python3
 # Ends live passes of the built program with real signals, pipes, connections and terminals.
 import fcntl
+import itertools
 import os
 import pty
 import random
@@ -13,7 +14,7 @@ import time
 import tty
 from pathlib import Path
 from signal import SIG_DFL, SIG_IGN, SIGCONT, SIGHUP, SIGINT, SIGSTOP, SIGTERM, signal
-from subprocess import PIPE
+from subprocess import DEVNULL, PIPE
 
 PROGRAM = os.environ["PROGRAM"]
 STOP_SIGNALS = [SIGINT, SIGTERM, SIGHUP]
@@ -75,9 +76,9 @@ def check_cut_short(folder, format, stop):
     expect_first_pass_kept(process, folder)
 
 
-def check_feeder_ends_too(folder):
+def check_feeder_ends_too(folder, recordings, exit_code):
     """The end of the input races the signal."""
-    process = start(folder)
+    process = start(folder, recordings)
     feed(process, pass1)
 
     def join_group():
@@ -88,7 +89,7 @@ def check_feeder_ends_too(folder):
     process.stdin.close()
     os.killpg(process.pid, SIGINT)
     feeder.wait()
-    expect_first_pass_kept(process, folder)
+    expect_first_pass_kept(process, folder, exit_code)
 
 
 def check_late_signal(folder, stop):
@@ -173,6 +174,9 @@ def open_link(kind):
     """Returns the descriptors that a receiver writes to, and that the program reads."""
     if kind == "pipe":
         return os.pipe()[::-1]
+    if kind == "fifo":
+        source = os.open("first", os.O_RDONLY | os.O_NONBLOCK)
+        return os.open("first", os.O_WRONLY), source
     if kind == "line":
         receiver, line = pty.openpty()
         tty.setraw(line)
@@ -188,14 +192,15 @@ def files_in(folder):
     return {path.relative_to(folder): path.read_bytes() for path in paths if path.is_file()}
 
 
-def check_live_pass(kind, stop, later):
+def check_live_pass(folder, kind, name, stop, later):
     """However a pass ends, it counts just as it would from an ordinary file."""
-    folder = "-".join([kind, stop.name if stop else "closed", *later])
+    case = (kind, name, stop, later)
     heard = pass1[: random.Random(folder).randrange(1, 4000)]  # A terminal holds only 4,095 bytes.
     receiver, source = open_link(kind)
     os.write(receiver, heard)
     wait_for_unread(source, len(heard))
-    process = start(folder, ["-", *later], stdin=source)
+    recording = name or (os.ttyname(source) if kind == "line" else "first")
+    process = start(folder, [recording, *later], stdin=source if name else DEVNULL)
     wait_for_unread(source, 0)
     if stop:
         process.send_signal(stop)
@@ -205,15 +210,15 @@ def check_live_pass(kind, stop, later):
     os.close(source)
 
     Path("heard").write_bytes(heard)
-    readable = [each for each in later if os.path.isfile(each)]
+    readable = [each for each in later if each == "more" or each == "/dev/null" and not stop]
     troubled = [each for each in later if each not in readable]
     if not stop and kind in ["line", "reset"]:
-        troubled.insert(0, "standard input")
+        troubled.insert(0, "standard input" if name == "-" else recording)
     plain = run("collect", "--into", f"plain-{folder}", "heard", *readable)
-    assert process.returncode == (2 if troubled else 1), (folder, process.returncode)
-    assert report == plain.stdout, (folder, report)
-    assert files_in(folder) == files_in(f"plain-{folder}"), folder
-    assert re.findall('satpass: "(.*)": ', errors.decode()) == troubled, (folder, errors)
+    assert process.returncode == (2 if troubled else 1), (case, process.returncode)
+    assert report == plain.stdout, (case, report)
+    assert files_in(folder) == files_in(f"plain-{folder}"), case
+    assert re.findall('satpass: "(.*)": ', errors.decode()) == troubled, (case, errors)
 
 
 def start_stuck(folder, recordings):
@@ -230,6 +235,16 @@ def check_signal_before_live_pass(folder, recordings, stop):
     process = start_stuck(folder, recordings)
     process.send_signal(stop)
     assert process.wait(60) == -stop, (folder, process.returncode)
+
+
+def check_signal_between_live_recordings(folder, stop):
+    process = start(folder, ["-", *MANY_FILES, "second"])
+    feed(process, pass1)
+    process.stdin.close()
+    assert b"valid frames" in process.stderr.readline()
+    process.send_signal(stop)
+    assert b'satpass: "second": ' in process.stderr.read()
+    expect_first_pass_kept(process, folder, exit_code=2)
 
 
 def check_slow_finish(folder):
@@ -252,11 +267,23 @@ photo = encode("photo", random.Random(0).randbytes(1_000_000))
 run("encode", "log.txt", "-o", "more", "--first-seed", "500", "-n", "5")
 os.mkdir("folder")
 Path("empty").touch()
+os.mkfifo("first")
 os.mkfifo("second")
-for kind in ["pipe", "line", "connection", "reset"]:
-    for stop in [None, *STOP_SIGNALS]:
-        for later in [[], ["missing", "more", "folder"]]:
-            check_live_pass(kind, stop, later)
+
+# With no name, a link is given by its own path. A connection has none, even as /dev/stdin.
+links = [
+    *itertools.product(["pipe", "line", "connection", "reset"], ["-"]),
+    *itertools.product(["pipe", "line"], ["/dev/stdin"]),
+    *itertools.product(["fifo", "line"], [None]),
+]
+sequels = [[], ["missing", "more", "folder"], ["/dev/null", "more"]]
+cases = [
+    *itertools.product(links, [None, *STOP_SIGNALS], sequels),
+    *itertools.product(links, STOP_SIGNALS, [["more", "second", "/dev/zero"]]),
+    *itertools.product([("fifo", None)], STOP_SIGNALS, [["-", "first"]]),
+]
+for number, (link, stop, later) in enumerate(cases):
+    check_live_pass(f"live{number}", *link, stop, later)
 for stop in STOP_SIGNALS:
     check_open_pipe(f"open-{stop.name}", stop)
     check_cut_short(f"kiss-{stop.name}", "kiss", stop)
@@ -264,8 +291,10 @@ for stop in STOP_SIGNALS:
     check_late_signal(f"late-{stop.name}", stop)
     check_signal_before_live_pass(f"files-{stop.name}", MANY_FILES, stop)
     check_signal_before_live_pass(f"early-{stop.name}", [*MANY_FILES, "-"], stop)
+    check_signal_between_live_recordings(f"between-{stop.name}", stop)
 for number in range(20):
-    check_feeder_ends_too(f"feeder{number}")
+    check_feeder_ends_too(f"feeder{number}", ["-"], 1)
+    check_feeder_ends_too(f"feeders{number}", ["-", "second"], 2)
 check_open_pipe("background", SIGINT, ignored=SIGINT)  # A script's `&` starts it like this.
 check_reader_ends_too("reader")
 check_hang_up("hang-up")
