@@ -35,7 +35,9 @@
 - If any recording can't be read, the run exits with 2. It saves nothing, unless it has come to a live recording: it then collects all that the live ones gave, and the ordinary files that could be read to their end.
 - A live recording that fails up to 200 ms before a signal counts as stopped, and not as failed, since a line that hangs up may do both.
 - A recording with no valid frames isn't an error, and exits with 1.
-- Once a run has begun to read standard input, one signal doesn't end it, even after the input has ended. A second Ctrl-C does. Such a run exits with 2 if the reader of its report has gone. Any other run is ended by a signal or a closed pipe as usual. Under `nohup`, SIGHUP is ignored.
+- A recording is live if it's `-`, or leads to a pipe or a device when the run comes to it. So `/dev/stdin` is an ordinary file after `< file`.
+- After a signal, a run reads the remaining ordinary files, but opens no other live recording. It names each that it leaves unread, and exits with 2. A second `-` isn't another recording, and just gives no frames.
+- Once a run has come to a live recording, one signal doesn't end it, even after that recording has ended. A second Ctrl-C does. Such a run exits with 2 if the reader of its report has gone. Any other run is ended by a signal or a closed pipe as usual. Under `nohup`, SIGHUP is ignored.
 - Each version is saved by itself. A run that's interrupted can be run again, and trouble with one version doesn't hold up the others.
 - A run that's refused for two files with one version leaves no trace of them, so later runs don't mention it. It doesn't make the folder, unless another version needs it.
 - Damaged progress is never overwritten. It's reported with exit code 2, except that `--only` passes it over if the recordings give it another name, and treats it as the open question says if they give it none.

@@ -8,7 +8,7 @@ import ./description { BlockSize, Name, TooManyBlocks, Version, max_block_size }
 import ./encoder { Encoder, Interval, Schedule, seed_count }
 import ./formats { Format, read_recording }
 import ./frame { Frame }
-import ./live_pass { LivePass, with_live_pass }
+import ./live_pass { Capture, LivePass, is_live, with_live_pass }
 import ./transfer { SolvedFile, Transfer, VersionClash }
 
 // A run exits with the highest code that applies to any version.
@@ -211,20 +211,22 @@ fn collect(recordings: [cli.FileOrDash], format: Format?, folder: Path, only: Na
 
   var heard: Heard = Map()
   for at, recording in recordings {
-    path = recording.path() else return with_live_pass((edit pass) => {
-      collect_live(edit pass, recordings[at..], format, edit heard, folder, only) catch e {
-        io.report(exit_trouble, "satpass: {e}")
-      }
-    })
+    if is_live(recording.path()) {
+      return with_live_pass((edit pass) => {
+        collect_live(edit pass, recordings[at..], format, edit heard, folder, only) catch e {
+          io.report(exit_trouble, "satpass: {e}")
+        }
+      })
+    }
 
-    take_in(edit heard, recording.text(), io.reader(path).read_all(), format)
+    take_in(edit heard, recording.text(), io.reader_or_stdin(recording.path()).read_all(), format)
   }
 
   versions = if recordings.is_empty() { collection.versions(folder) } else { heard.keys() }
   save_and_report(versions, heard, folder, only)
 }
 
-// Finishes a run that has come to `-`, which is the first of these recordings.
+// Finishes a run that has come to a live recording, which is the first of these.
 fn collect_live(
   edit pass: LivePass,
   recordings: [cli.FileOrDash],
@@ -234,26 +236,33 @@ fn collect_live(
   only: Name?,
 ) -> u8 {
   // However a live recording ends, what it gave is searched, and the run goes on to save.
-  claim after LivePass.read returned capture {
+  claim after LivePass.read returned some(capture) {
     take_in(recording: capture.contents) called and save_and_report called
   }
 
   var exit_code = exit_done
   for recording in recordings {
     {
-      if recording.path() is some(path) {
-        take_in(edit heard, recording.text(), io.reader(path).read_all(), format)
-      } else {
-        capture = pass.read()
-        take_in(edit heard, recording.text(), capture.contents, format)
-        if capture.failure is some(failure) { fail failure }
-      }
+      capture = read_during(edit pass, recording)
+      take_in(edit heard, recording.text(), capture.contents, format)
+      if capture.failure is some(failure) { fail failure }
     } catch e {
       exit_code = io.report(exit_trouble, "satpass: {e}")
     }
   }
 
   max(exit_code, save_and_report(heard.keys(), heard, folder, only))
+}
+
+// Reads a recording of either kind. No signal stops an ordinary file.
+fn read_during(edit pass: LivePass, recording: cli.FileOrDash) -> Capture {
+  path = recording.path()
+  if not is_live(path) {
+    return Capture { contents: io.reader_or_stdin(path).read_all() }
+  }
+
+  name = system.unquoted_line(recording.text())
+  pass.read(path) else fail error.other("\"{name}\": not read, since a signal came first")
 }
 
 fn save_and_report(versions: [Version], heard: Heard, folder: Path, only: Name?) -> u8 {
