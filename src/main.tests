@@ -1037,3 +1037,12 @@ test "a recording that can't be read ends the run only before a live one" with s
     expect run_command("collect --into d") == CommandResult { stdout: solved }
   })
 }
+
+test "a folder that can't be made ends a live run before any input" with scenarios {
+  with_tool(() => {
+    write_file("note.txt", "hello from orbit\n")
+    command = "collect --into note.txt/d -"
+    expect start_command(command).wait_for_exit(1s) == 2
+    expect run_command(command, input: "static\n") == trouble("\"note.txt/d\": it isn't a folder")
+  })
+}
