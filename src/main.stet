@@ -202,6 +202,9 @@ fn collect(recordings: [cli.FileOrDash], format: Format?, folder: Path, only: Na
     progress.interest([], only) is not :unwanted
   }
 
+  // No live recording is read until there's a folder to save it in.
+  claim before LivePass.read(_, _) { io.make_folders(folder) returned _ }
+
   // Every frame that's found is listed under its own version.
   claim before save_and_report(_, listed, _, _) {
     every read_recording returned reading {

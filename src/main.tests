@@ -1046,3 +1046,15 @@ test "a folder that can't be made ends a live run before any input" with scenari
     expect run_command(command, input: "static\n") == trouble("\"note.txt/d\": it isn't a folder")
   })
 }
+
+test "a run that hears nothing makes the folder just if it comes to a live recording"
+    with scenarios {
+  earlier = each("", "log.txt", "missing")
+  recording = each("-", "/dev/modem", "log.txt")
+  with_tool(() => {
+    write_file("/dev/modem", "static")
+    _ = run_command("collect --into d/e {earlier} {recording} {each("", "--only note.txt")}")
+    is_made = main_host().edit_disk(disk => disk.is_folder("d/e"))
+    expect is_made == (earlier != "missing" and recording != "log.txt")
+  })
+}
