@@ -243,6 +243,8 @@ fn collect_live(
     take_in(recording: capture.contents) called and save_and_report called
   }
 
+  io.make_folders(folder)
+
   var exit_code = exit_done
   for recording in recordings {
     {

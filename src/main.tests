@@ -497,12 +497,18 @@ test "a run is refused just if a second file is announced, and then changes noth
   })
 }
 
-test "a refused run doesn't make the folder" with scenarios {
+test "a refused run makes no folder, or an empty one if it's live" with scenarios {
   with_tool(() => {
     record_twins()
     both = bytes_of("a.stream") + bytes_of("b.stream")
-    expect run_command("collect --into d -", input: both).stdout == clash_line
+    write_file("both", both)
+    expect run_command("collect --into d both").stdout == clash_line
     expect run_command("collect --into d") == trouble("\"d\": no such file or folder")
+
+    expect run_command("collect --into d -", input: both).stdout == clash_line
+    expect run_command("collect --into d")
+      == CommandResult { exit_code: 1, stdout: "no valid frames were found\n" }
+    expect take_folder().is_empty()
   })
 }
 
