@@ -6,6 +6,7 @@ import os
 import pty
 import random
 import re
+import select
 import socket
 import struct
 import subprocess
@@ -262,6 +263,38 @@ def check_second_ctrl_c(folder):
     assert process.wait(60) == -SIGINT, (folder, process.returncode)
 
 
+def check_long_wait(folder):
+    """A stopped pass waits for a run that's been paused in the middle of solving."""
+    Path("photo.stream").write_bytes(photo)
+    solver = start(folder, ["photo.stream"])
+    while not is_locking(folder):
+        assert solver.poll() is None, "the first run was never seen to take its turn"
+    solver.send_signal(SIGSTOP)
+    try:
+        waiter = start(folder)
+        feed(waiter, photo[:1000])
+        waiter.send_signal(SIGINT)
+        assert b"valid frames" in waiter.stderr.readline()
+        assert select.select([waiter.stderr], [], [], 60)[0], "the second run said nothing"
+    finally:
+        solver.send_signal(SIGCONT)
+    assert (solver.wait(60), waiter.wait(60)) == (0, 0)
+    notice = waiter.stderr.read().decode()
+    version = photo[5:13].hex()
+    assert notice == f"{version}: waiting for another run to finish; leave both running\n", notice
+
+
+def is_locking(folder):
+    """A run's turn is a lock on a hidden file."""
+    for path in Path(folder).glob(".*"):
+        with open(path, "r+b") as file:
+            try:
+                os.lockf(file.fileno(), os.F_TEST, 0)
+            except OSError:
+                return True
+    return False
+
+
 pass1 = encode("log.txt", b"".join(b"%d\n" % number for number in range(1, 5001)))[:15000]
 photo = encode("photo", random.Random(0).randbytes(1_000_000))
 run("encode", "log.txt", "-o", "more", "--first-seed", "500", "-n", "5")
@@ -303,3 +336,4 @@ check_named_pipe("named")
 check_second_receiver("two-receivers")
 check_slow_finish("slow")
 check_second_ctrl_c("twice")
+check_long_wait("waiting")
