@@ -1064,3 +1064,36 @@ test "a run that hears nothing makes the folder just if it comes to a live recor
     expect is_made == (earlier != "missing" and recording != "log.txt")
   })
 }
+
+const waiting_line = "{log_version}: waiting for another run to finish; leave both running\n"
+
+// Takes log.txt's turn, as a run does while it's solving.
+fn hold_progress(time: Duration) {
+  main_host().run_function(() => io.update("d/{log_version}.progress", saved => {
+    _ = tasks.sleep(time)
+    saved else panic("the collection has begun")
+  }))
+}
+
+test "a run waits as long as it takes, and says so once after 10 seconds" with scenarios {
+  time = each(1s, 9s, 11s, 25s, 20m)
+  signal: unix.SignalKind? = each(none, :int)
+  counts = "-: 13 valid frames, 0 bytes skipped\n"
+  with_collection_begun(() => {
+    waiter = start_command("collect --into d -")
+    waiter.type_bytes(bytes_of("long"))
+    _ = tasks.all(
+      () => hold_progress(time),
+      () => {
+        _ = tasks.sleep(200ms)
+        if signal is some(sent) { waiter.signal(sent) } else { waiter.close_input() }
+        _ = tasks.sleep(10.5s)
+        expect waiter.stderr().contains(waiting_line) == (time > 10s)
+      },
+    )
+
+    expect waiter.wait_for_exit(1m) == 0
+    expect waiter.stdout() == solved_line
+    expect waiter.stderr() == counts + if time > 10s { waiting_line } else { "" }
+  })
+}
