@@ -40,6 +40,7 @@
 - After a signal, a run reads the remaining ordinary files, but opens no other live recording. It names each that it leaves unread, and exits with 2. A second `-` isn't another recording, and just gives no frames.
 - Once a run has come to a live recording, one signal doesn't end it, even after that recording has ended. A second Ctrl-C does. Such a run exits with 2 if the reader of its report has gone. Any other run is ended by a signal or a closed pipe as usual. Under `nohup`, SIGHUP is ignored.
 - Each version is saved by itself. A run that's interrupted can be run again, and trouble with one version doesn't hold up the others.
+- The 10 seconds that a run waits before it says so are counted for each version, so it may say so once for each.
 - A run that's refused for two files with one version leaves no trace of them, so later runs don't mention it. It doesn't make the folder, unless another version needs it or a recording is live.
 - Damaged progress is never overwritten. It's reported with exit code 2, except that `--only` passes it over if the recordings give it another name, and treats it as the open question says if they give it none.
 - With `--only`, two files that share a version are refused as usual if either has the wanted name, and are passed over if neither has.

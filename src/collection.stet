@@ -10,6 +10,12 @@ import ./transfer { Interest, SolvedFile, Transfer }
 
 const progress_suffix = ".progress"
 
+// How long a run waits for its turn before it says so.
+const quiet_wait = 10s
+
+// A century. Given `forever`, io.update would tell the user to end the other run.
+const endless_wait = 24h * 36_525
+
 pub data DamagedProgress { path: Text }
 
 DamagedProgress is Shown {
@@ -67,11 +73,33 @@ pub fn add(folder: Path, version: Version, frames: [Frame], only: Name?) -> Tran
   claim if succeeds { result.interest([], only) is not :unwanted }
 
   // Frames that clash among themselves are refused before even the folder is made.
-  var latest = Transfer.new(version)
-  latest.check_announcements(frames)
+  Transfer.new(version).check_announcements(frames)
   io.make_folders(folder)
+  started = Clock.monotonic()
+  add_within(quiet_wait, folder, version, frames, only) catch io.Error { reason: :busy, .. } {
+    // If it gave up sooner, it was the disk that was busy.
+    if Clock.monotonic() - started >= quiet_wait {
+      io.print_error("{version.hex()}: waiting for another run to finish; leave both running")
+    }
+
+    add_within(endless_wait, folder, version, frames, only)
+  }
+}
+
+// Fails with :busy if its turn doesn't come within `wait`.
+fn add_within(
+  wait: Duration,
+  folder: Path,
+  version: Version,
+  frames: [Frame],
+  only: Name?,
+) -> Transfer {
+  claim if succeeds { result.version == version and result.agrees_with(frames) }
+  claim if succeeds { result.interest([], only) is not :unwanted }
+
+  var latest = Transfer.new(version)
   path = progress_path(folder, version)
-  io.update(path, saved => {
+  io.update(path, wait: wait, saved => {
     latest = match saved {
       none => Transfer.new(version)
       some(progress) => decode(progress, version) else fail DamagedProgress { path: path.display() }
