@@ -66,6 +66,13 @@ for link in "$version ../outside" "$version.progress ../outside/new" \
   expect_text outside/mine mine
 done
 
+# A recording can be read through a link that leads out of the collection.
+mkdir card station
+cp stream card
+ln -s ../card station/recordings
+(cd station && expect_exit 0 "$PROGRAM" collect --into . recordings/stream)
+cmp log.txt "station/$version/log.txt"
+
 # Output that can't be written is an error like any other, and doesn't cost the pass.
 expect_exit 2 sh -c '"$PROGRAM" collect --into unreported stream > /dev/full'
 expect_text err 'the disk is full'
