@@ -73,6 +73,37 @@ ln -s ../card station/recordings
 (cd station && expect_exit 0 "$PROGRAM" collect --into . recordings/stream)
 cmp log.txt "station/$version/log.txt"
 
+# That goes for any kind of link, wherever the collection is, and after a live pass too.
+ln -s ../card/stream station/relative
+ln -s "$PWD/card/stream" station/absolute
+ln -s recordings/stream station/chained
+ln -s /dev/stdin station/live
+for into in station station/below . elsewhere; do
+  for link in recordings/stream relative absolute chained live; do
+    for earlier in "" /dev/null; do
+      rm -rf "$into/$version" "$into/$version.progress"
+      cat stream | expect_exit 0 "$PROGRAM" collect --into "$into" $earlier "station/$link"
+      cmp log.txt "$into/$version/log.txt"
+    done
+  done
+done
+
+# Reading from a place doesn't let a run write there, or take its files for the collection's.
+cp log.txt "downlink/$version.progress" card
+mkdir card.before
+cp card/* card.before
+for link in "$version ../card" "$version.progress ../card/stream" \
+    "$version.progress ../card/$version.progress" "$version/log.txt ../../card/log.txt"; do
+  set -- $link
+  rm -rf planted
+  mkdir -p "$(dirname "planted/$1")"
+  ln -s "$2" "planted/$1"
+  ln -s ../card planted/recordings
+  expect_exit 2 "$PROGRAM" collect --into planted planted/recordings/stream
+  expect_text err '262 valid frames'
+  diff card card.before
+done
+
 # Output that can't be written is an error like any other, and doesn't cost the pass.
 expect_exit 2 sh -c '"$PROGRAM" collect --into unreported stream > /dev/full'
 expect_text err 'the disk is full'
