@@ -11,7 +11,7 @@
 4. A frame that I hear before its announcement is kept, and counts once the announcement comes.
 5. Frames from different versions of a file are never mixed. If two files are announced under one version, the run keeps none of that version's frames. README.md gives the limit, for mixtures that come without their own announcement.
 6. Progress that I've saved is never lost, whether to a crash, a second run at the same time or a damaged recording. It still opens and counts in a later release.
-7. Nothing that I hear can write outside my collection's folder, or replace a file of mine.
+7. Nothing is written outside my collection's folder, even through a link. Nothing that I hear can replace a file of mine.
 8. Every whole frame that's read from a live recording is collected, even in a packet or line that's cut short. That holds whether the recording ends, fails or is stopped by one SIGINT, SIGTERM or SIGHUP, and whatever becomes of the recordings after it.
 9. Whatever `encode` writes in a format, reading it in that format gives back exactly those frames, whatever the file holds.
 10. A frame counts the same in every format, so hearing it again in another never raises my progress.
@@ -35,6 +35,7 @@
 - If any recording can't be read, the run exits with 2. It saves nothing, unless it has come to a live recording: it then collects all that the live ones gave, and the ordinary files that could be read to their end.
 - A live recording that fails up to 200 ms before a signal counts as stopped, and not as failed, since a line that hangs up may do both.
 - A recording with no valid frames isn't an error, and exits with 1.
+- A recording is read through any link, even one that leads out of the collection's folder.
 - A recording is live if it's `-`, or leads to a pipe or a device when the run comes to it. So `/dev/stdin` is an ordinary file after `< file`.
 - Just before its first live recording, a run makes the folder, even if nothing will go into it. If it can't, it exits with 2 at once.
 - After a signal, a run reads the remaining ordinary files, but opens no other live recording. It names each that it leaves unread, and exits with 2. A second `-` isn't another recording, and just gives no frames.
