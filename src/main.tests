@@ -1097,3 +1097,29 @@ test "a run waits as long as it takes, and says so once after 10 seconds" with s
     expect waiter.stderr() == counts + if time > 10s { waiting_line } else { "" }
   })
 }
+
+// Each is a command that works, and then one of its options again.
+const repeats: List<(Text, Text, Text)> = [
+  ("collect --into d pass - --only log.txt", "--only", "note.txt"),
+  ("collect --into d pass -", "--into", "d"),
+  ("collect --into d pass - --format=raw", "--format", "raw"),
+  ("encode log.txt -o a", "--out", "a"),
+  ("encode log.txt --format hex -o - -n 2", "--frames", "2"),
+  ("encode log.txt -o a --first-seed 1", "--first-seed", "2"),
+  ("encode log.txt -o a --block-size 8", "--block-size", "8"),
+  ("encode log.txt -o a --announce-every 4", "--announce-every", "5"),
+  ("encode log.txt -o a --name b", "--name", "c"),
+  ("encode log.txt -o a --format hex", "--format", "kiss"),
+]
+
+test "an option that's given twice is refused, and nothing is read or written" with scenarios {
+  (command, option, value) = each(repeats)
+  with_tool(() => {
+    record("pass", 0, 2)
+    outcome = run_command("{command} {option}{each(" ", "=")}{value}")
+    expect outcome.exit_code == 2 and outcome.stdout == ""
+    expect outcome.stderr.lines() is [line] and line.contains("{option} was given twice")
+    expect read_file_bytes("a") is none
+    expect run_command("collect --into d") == trouble("\"d\": no such file or folder")
+  })
+}
