@@ -47,5 +47,6 @@
 - With `--only`, two files that share a version are refused as usual if either has the wanted name, and are passed over if neither has.
 - With no recordings, a folder that's missing is an error, with exit code 2, even with `--only`.
 - A solved file that's been removed is written again by the next run that reports it as solved. One that's been edited is left alone, and reported with exit code 2.
+- Both commands refuse an option that's given twice, in either spelling, even with equal values. They name it and exit with 2, before reading or writing anything.
 - `encode` refuses to write over the file that it's encoding, but replaces any other that `--out` names.
 - What `collect` says about each version goes to standard output. The counts for each recording, and `encode`'s summary, go to standard error.

@@ -314,6 +314,6 @@ fn run(command: Command) -> u8 {
 }
 
 fn main() -> u8 {
-  command = cli.read<Command>("satpass") catch e { return cli.report(e) }
+  command = cli.read<Command>("satpass", reject_repeats: true) catch e { return cli.report(e) }
   run(command) catch e { io.report(exit_trouble, "satpass: {e}") }
 }
