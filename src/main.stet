@@ -243,6 +243,19 @@ fn collect_live(
     take_in(recording: capture.contents) called and save_and_report called
   }
 
+  // What's saved has the frames that were found here, and those that were heard earlier.
+  claim before save_and_report(_, listed, _, _) {
+    every read_recording returned reading {
+      every found in reading.frames { is_listed(listed, found) }
+    }
+  }
+
+  claim before save_and_report(_, listed, _, _) {
+    every earlier: Frame {
+      if is_listed(old heard, earlier) { is_listed(listed, earlier) }
+    }
+  }
+
   io.make_folders(folder)
 
   var exit_code = exit_done
