@@ -26,6 +26,8 @@ passes each hear a part of the stream:
   `--first-seed` the next seed that it printed. `satpass encode --help` lists the other options.
 - `collect` takes any number of recordings, or `-` for standard input, and reports on each version
   that they hold. With no recordings, it reports on every version in the folder.
+- Both commands refuse an option that's given twice, even with equal values. They exit with 2 before
+  reading or writing anything.
 - The folder has `VERSION.progress` for each version, and `VERSION/NAME` once that's solved.
 - The exit code is 0 if all that was reported on is solved, 1 if more frames are needed, and 2 for an
   error.
@@ -81,16 +83,39 @@ overrules the guess, for all of that run's recordings.
 A packet or line is counted as skipped if it gives no valid frame. Empty packets, modem commands and
 blank lines aren't counted.
 
+Hex isn't unescaped as KISS. So a hex log of a modem's KISS packets loses each frame that has an escape.
+
 ### A live pass
 
-While `collect` is reading standard input, Ctrl-C (SIGINT), SIGTERM or SIGHUP ends that recording, as
-the end of input would. The run then reads any other recordings, solves, saves and reports as usual,
-however long that takes.
+A recording is *live* if it's `-`, a pipe or a device. Just before the first of those, `collect` makes
+its folder. If it can't, it says why and exits with 2, without waiting for input.
 
-Nothing is saved until then, so a second signal, SIGKILL or a power cut still loses an unsaved pass.
-To keep a copy that you can collect later, use `tee`:
+From then on, Ctrl-C (SIGINT), SIGTERM or SIGHUP ends the live recording that's being read, as the end
+of input would. The run then reads the remaining ordinary files, solves, saves and reports as usual,
+however long that takes. It reads no other live recording. If it leaves any unread, it names them on
+standard error and exits with 2.
+
+Nor does a failed read end the run from then on, as when a connection is reset, a line hangs up or a
+later name is mistyped. The run names the trouble on standard error, keeps what the live recording
+gave, collects the others that it can read, reports as usual and exits with 2. A failure before the
+first live recording ends the run with nothing saved.
+
+Nothing is saved until all the recordings have been read, so a second signal, SIGKILL, a power cut or
+running out of memory still loses an unsaved pass. To keep a copy that you can collect later, use
+`tee`:
 
     $ receiver | tee pass3 | satpass collect --into downlink -
+
+A version whose progress is damaged, or can't be saved, loses its live frames unless `tee` kept them.
+So does a version that two files share.
+
+### Several receivers
+
+Recordings are read in turn, so each receiver needs its own run. The runs can share a folder, where
+they take turns with each version. One that has waited 10 seconds says this on standard error, and
+then waits as long as it takes:
+
+    VERSION: waiting for another run to finish; leave both running
 
 ### Two files that share a version
 
@@ -219,6 +244,12 @@ With `--only`:
 - No other version is mistaken for one of those, even if it has no announcement yet. Without
   `--only`, none is.
 
+Live recordings:
+- None is read until the folder has been made.
+- However one ends, and whichever later reads fail, the bytes that its reader returns are searched,
+  and the run goes on to save with all the frames found. That those are all the bytes that were read,
+  and which recordings count as live, are only tested.
+
 Writing:
 - `collect` asks to make only its folder, and `VERSION.progress`, `VERSION/` and `VERSION/NAME` in it.
   It replaces only progress, and removes nothing. A name is never empty, `.` or `..`, and has no slash.
@@ -243,8 +274,11 @@ Writing:
 - That the reports, exit codes and saved progress don't depend on the format, and that no KISS or
   hex can crash or hang `collect`. Damaged and mixed recordings are compared with a second
   implementation of the formats.
-- That a signal ends a live pass, and keeps every whole frame that had been read. That's tested on
-  generated passes, and with real signals, pipes and a terminal.
+- That a live recording keeps every whole frame that had been read, whether it ends, fails or is
+  stopped, and that no other is read after a signal. That's tested with real signals, pipes,
+  connections and terminals, and for standard input on generated passes too.
+- That a run says when it's waiting for another, that a recording can be read through a link, and
+  that an option can't be given twice.
 - That `--only` reports on each version with that name, with the right exit code, saves frames that
   have no announcement yet, and leaves other files in the folder as they were. Generated passes are
   compared with plain runs that never hear the other files.
