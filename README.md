@@ -107,7 +107,7 @@ running out of memory still loses an unsaved pass. To keep a copy that you can c
     $ receiver | tee pass3 | satpass collect --into downlink -
 
 A version whose progress is damaged, or can't be saved, loses its live frames unless `tee` kept them.
-So does a version that two files share.
+So does a version that two files share, even if it's a later recording that announces the second.
 
 ### Several receivers
 
