@@ -5,28 +5,21 @@ import server/scenarios {
 }
 import tasks
 import unix
-import ./frame { scan }
-
-const log_version = "c210e8944674e174"
-const log_text = "battery 7.9 V, panel 41 C, all is well\n"
+import ./end_to_end/helpers {
+  FrameCount, Sample, battery, battery_hex, bytes_of, collected_files, early_progress, frames_in,
+  held_up_progress, hex_log, log, log_text, note, note_hex, note_text, partial_progress, record,
+  remove_files, solved_progress, stop_command, stream_of, trouble,
+}
 
 // Runs a test's commands on a machine that starts with log.txt, which is 5 blocks of 8 bytes.
 fn with_tool(scene: fn()) {
   scenarios.run(main, autostart: false, files: [("log.txt", log_text)], scene)
 }
 
-fn trouble(message: Str) -> CommandResult {
-  CommandResult { exit_code: 2, stderr: "satpass: {message}\n" }
-}
-
-fn frames_in(path: Str) -> List<Frame> {
-  scan(read_file_bytes(path) else panic("the stream was written")).frames
-}
-
 test "encode writes a stream, and says where the next one should start" with scenarios {
   with_tool(() => {
     expect run_command("encode log.txt -o a --block-size 8") == CommandResult {
-      stderr: "{log_version} log.txt: 50 mixtures of 5 blocks; the next seed is 50\n",
+      stderr: "{log.version} log.txt: 50 mixtures of 5 blocks; the next seed is 50\n",
     }
 
     expect frames_in("a").size == 54
@@ -61,39 +54,28 @@ test "encode refuses what it can't send" with scenarios {
   })
 }
 
-const solved_path = "d/{log_version}/log.txt"
-const solved_line = "{log_version} log.txt: solved, in {solved_path}\n"
-
-// Records a pass in which these seeds of log.txt were heard, after an announcement.
-fn record(path: Str, first_seed: Int, count: Int) {
-  arguments = "-o {path} --block-size 8 --first-seed {first_seed} -n {count}"
-  expect run_command("encode log.txt {arguments}").exit_code == 0
-}
-
-fn progress_line(rank: Int) -> Text {
-  "{log_version} log.txt: {rank} of 5 independent frames, {5 - rank} more needed\n"
-}
-
 test "a file is rebuilt over several passes" with scenarios {
   with_tool(() => {
     record("pass1", 0, 2)
     record("pass2", 2, 12)
     expect run_command("collect --into d pass1") == CommandResult {
       exit_code: 1,
-      stdout: progress_line(2),
+      stdout: log.progress_line(2),
       stderr: "pass1: 3 valid frames, 0 bytes skipped\n",
     }
 
-    expect run_command("collect --into d pass1 pass1").stdout == progress_line(2)
+    expect run_command("collect --into d pass1 pass1").stdout == log.progress_line(2)
     expect run_command("collect --into d")
-      == CommandResult { exit_code: 1, stdout: progress_line(2) }
-    expect read_file(solved_path) is none
+      == CommandResult { exit_code: 1, stdout: log.progress_line(2) }
+    expect read_file(log.solved_path()) is none
 
-    expect run_command("collect --into d pass2")
-      == CommandResult { stdout: solved_line, stderr: "pass2: 13 valid frames, 0 bytes skipped\n" }
+    expect run_command("collect --into d pass2") == CommandResult {
+      stdout: log.solved_line(),
+      stderr: "pass2: 13 valid frames, 0 bytes skipped\n",
+    }
 
-    expect read_file(solved_path) == log_text
-    expect run_command("collect --into d") == CommandResult { stdout: solved_line }
+    expect read_file(log.solved_path()) == log_text
+    expect run_command("collect --into d") == CommandResult { stdout: log.solved_line() }
   })
 }
 
@@ -101,15 +83,15 @@ test "frames are saved until a later pass brings their announcement" with scenar
   with_tool(() => {
     record("mixtures", 0, 14)
     record("announcement", 0, 0)
-    stream = read_file_bytes("mixtures") else panic("the stream was written")
+    stream = bytes_of("mixtures")
     expect run_command("collect --into d -", input: stream[1..]) == CommandResult {
       exit_code: 1,
-      stdout: "{log_version}: frames kept until an announcement is heard\n",
+      stdout: log.unannounced_line(),
       stderr: "-: 14 valid frames, 67 bytes skipped\n",
     }
 
-    expect run_command("collect --into d announcement").stdout == solved_line
-    expect read_file(solved_path) == log_text
+    expect run_command("collect --into d announcement").stdout == log.solved_line()
+    expect read_file(log.solved_path()) == log_text
   })
 }
 
@@ -118,14 +100,14 @@ test "two versions of one name are solved apart" with scenarios {
     record("old", 0, 14)
     write_file("log.txt", log_text.replace("7.9", "7.4"))
     record("new", 0, 14)
-    new_version = frames_in("new")[0].version().hex()
+    new = Sample { ..log, version: frames_in("new")[0].version().hex() }
     var mixed = List<u8>()
     for at, sent in frames_in("old") { mixed += sent.to_bytes() + frames_in("new")[at].to_bytes() }
 
     expect run_command("collect --into d -", input: mixed).stdout
-      == "{solved_line}{new_version} log.txt: solved, in d/{new_version}/log.txt\n"
-    expect read_file(solved_path) == log_text
-    expect read_file("d/{new_version}/log.txt") == read_file("log.txt")
+      == log.solved_line() + new.solved_line()
+    expect read_file(log.solved_path()) == log_text
+    expect read_file(new.solved_path()) == read_file("log.txt")
   })
 }
 
@@ -160,12 +142,12 @@ test "a wrong frame with a right checksum holds the file up until more are heard
 
     expect outcome.exit_code == 1
     expect outcome.stdout
-      == "{log_version} log.txt: a frame passed its checksum but is wrong, more needed to find it\n"
-    expect read_file(solved_path) is none
+      == "{log.version} log.txt: a frame passed its checksum but is wrong, more needed to find it\n"
+    expect read_file(log.solved_path()) is none
 
-    rest = frames[heard..].flat_map(sent => sent.to_bytes())
-    expect run_command("collect --into d -", input: rest).stdout == solved_line
-    expect read_file(solved_path) == log_text
+    rest = stream_of(frames[heard..])
+    expect run_command("collect --into d -", input: rest).stdout == log.solved_line()
+    expect read_file(log.solved_path()) == log_text
   })
 }
 
@@ -177,7 +159,7 @@ test "two frames with the same wrong bit don't spoil the file for good" with sce
       if edit frames[at] is :mixture(_, mixture) { mixture.payload[3] ^= 4 }
     }
 
-    faulty = frames[..7].flat_map(sent => sent.to_bytes())
+    faulty = stream_of(frames[..7])
     expect run_command("collect --into d -", input: faulty).exit_code == 1
 
     // None of these passes is enough by itself.
@@ -186,8 +168,8 @@ test "two frames with the same wrong bit don't spoil the file for good" with sce
       _ = run_command("collect --into d pass")
     }
 
-    expect run_command("collect --into d") == CommandResult { stdout: solved_line }
-    expect read_file(solved_path) == log_text
+    expect run_command("collect --into d") == CommandResult { stdout: log.solved_line() }
+    expect read_file(log.solved_path()) == log_text
   })
 }
 
@@ -195,42 +177,37 @@ test "a solved file that's been edited is left alone, and a removed one comes ba
   with_tool(() => {
     record("pass", 0, 14)
     _ = run_command("collect --into d pass")
-    write_file(solved_path, "my notes")
+    write_file(log.solved_path(), "my notes")
     expect run_command("collect --into d") == CommandResult {
       exit_code: 2,
-      stdout: "{log_version} log.txt: solved, but a different file is in the way at {solved_path}\n",
+      stdout: "{log.version} log.txt: solved, but a different file is in the way at {log.solved_path()}\n",
     }
 
-    expect read_file(solved_path) == "my notes"
+    expect read_file(log.solved_path()) == "my notes"
 
-    main_host().edit_disk(disk => { _ = disk.files.swap_remove(solved_path) })
-    expect run_command("collect --into d") == CommandResult { stdout: solved_line }
-    expect read_file(solved_path) == log_text
+    remove_files([log.solved_path()])
+    expect run_command("collect --into d") == CommandResult { stdout: log.solved_line() }
+    expect read_file(log.solved_path()) == log_text
   })
 }
-
-const progress_path = "d/{log_version}.progress"
-
-const damage_message = "satpass: \"{progress_path}\" is damaged or from a newer satpass; "
-  + "to start again, remove it and collect the recordings\n"
 
 test "damaged progress is reported and kept" (position: u16, is_cut: Bool) with scenarios {
   with_tool(() => {
     record("pass", 0, 2)
     _ = run_command("collect --into d pass")
-    var saved = read_file_bytes(progress_path) else panic("the progress was saved")
+    var saved = bytes_of(log.progress_path())
     at = Int(position) % saved.size
     if is_cut { saved.truncate(at) } else { saved[at] ^= 1 }
-    write_file(progress_path, saved)
+    write_file(log.progress_path(), saved)
 
     // Another version in the same run is still collected.
     _ = run_command("encode log.txt -o other")
     outcome = run_command("collect --into d pass other")
     expect outcome.exit_code == 2
-    expect outcome.stderr.ends_with(damage_message)
+    expect outcome.stderr.ends_with(log.damage_message())
     expect outcome.stdout.lines() is [line] and line.contains("solved, in")
-    expect run_command("collect --into d").stderr == damage_message
-    expect read_file_bytes(progress_path) == saved
+    expect run_command("collect --into d").stderr == log.damage_message()
+    expect read_file_bytes(log.progress_path()) == saved
   })
 }
 
@@ -239,45 +216,38 @@ test "another version's progress isn't taken for this one's" with scenarios {
     record("pass", 0, 2)
     _ = run_command("encode log.txt -o other -n 0")
     _ = run_command("collect --into d other")
-    saved = read_file_bytes("d/{frames_in("other")[0].version().hex()}.progress")
-    write_file(progress_path, saved else panic("the progress was saved"))
-    expect run_command("collect --into d pass").stderr.ends_with(damage_message)
+    write_file(log.progress_path(), bytes_of("d/{frames_in("other")[0].version().hex()}.progress"))
+    expect run_command("collect --into d pass").stderr.ends_with(log.damage_message())
   })
 }
 
 test "a user's own files in the folder are passed over, and left alone" with scenarios {
-  own = ["d/log.txt", "d/a.progress", "d/{log_version}00.progress", "d/{log_version}/notes"]
+  own = ["d/log.txt", "d/a.progress", "d/{log.version}00.progress", "d/{log.version}/notes"]
   with_tool(() => {
     for path in own { write_file(path, "mine") }
     record("pass", 0, 14)
-    expect run_command("collect --into d pass").stdout == solved_line
-    expect run_command("collect --into d") == CommandResult { stdout: solved_line }
+    expect run_command("collect --into d pass").stdout == log.solved_line()
+    expect run_command("collect --into d") == CommandResult { stdout: log.solved_line() }
     expect own.all(path => read_file(path) == "mine")
   })
 }
-
-// The first release saved these, after hearing seeds 0 and 1 of log.txt without an announcement and
-// with one, and after solving it. Don't make them again with a later one.
-const early_progress: [u8] = embed "golden/unannounced.progress"
-const partial_progress: [u8] = embed "golden/solving.progress"
-const solved_progress: [u8] = embed "golden/solved.progress"
 
 test "progress that the first release saved still counts" with scenarios {
   with_tool(() => {
     record("announcement", 0, 0)
     record("rest", 2, 12)
-    write_file(progress_path, each(early_progress, partial_progress))
-    expect run_command("collect --into d announcement").stdout == progress_line(2)
-    expect run_command("collect --into d rest").stdout == solved_line
-    expect read_file(solved_path) == log_text
+    write_file(log.progress_path(), each(early_progress, partial_progress))
+    expect run_command("collect --into d announcement").stdout == log.progress_line(2)
+    expect run_command("collect --into d rest").stdout == log.solved_line()
+    expect read_file(log.solved_path()) == log_text
   })
 }
 
 test "a file that the first release solved is still written out" with scenarios {
   with_tool(() => {
-    write_file(progress_path, solved_progress)
-    expect run_command("collect --into d") == CommandResult { stdout: solved_line }
-    expect read_file(solved_path) == log_text
+    write_file(log.progress_path(), solved_progress)
+    expect run_command("collect --into d") == CommandResult { stdout: log.solved_line() }
+    expect read_file(log.solved_path()) == log_text
   })
 }
 
@@ -289,7 +259,7 @@ fn with_collection_begun(scene: fn()) {
     record("short1", 2, 1)
     record("short2", 3, 1)
     record("long", 4, 12)
-    expect run_command("collect --into d first").stdout == progress_line(2)
+    expect run_command("collect --into d first").stdout == log.progress_line(2)
     scene()
   })
 }
@@ -314,7 +284,7 @@ test "whatever fails, frames that wait for their announcement aren't lost" with 
   with_tool(() => {
     record("announcement", 0, 0)
     record("long", 2, 12)
-    write_file(progress_path, early_progress)
+    write_file(log.progress_path(), early_progress)
     check_all_or_nothing(command, reads: ["collect --into d"])
   })
 }
@@ -336,23 +306,11 @@ test "two runs that start a collection at once both count" with scenarios {
   })
 }
 
-fn bytes_of(path: Str) -> List<u8> { read_file_bytes(path) else panic("the file was written") }
-
-// Feeds a command's input, leaves it open as a receiver does, and sends a signal.
-fn stop_command(arguments: Str, input: [u8], signal: unix.SignalKind) -> CommandResult {
-  process = start_command(arguments)
-  process.type_bytes(input)
-  _ = tasks.sleep(3s)
-  process.signal(signal)
-  exit_code = process.wait_for_exit(1m) else panic("the signal ends the command")
-  CommandResult { exit_code, stdout: process.stdout(), stderr: process.stderr() }
-}
-
 test "a live pass that's stopped by Ctrl-C is kept" with scenarios {
   with_tool(() => {
     record("pass", 0, 2)
     _ = stop_command("collect --into d -", bytes_of("pass"), :int)
-    expect run_command("collect --into d").stdout == progress_line(2)
+    expect run_command("collect --into d").stdout == log.progress_line(2)
   })
 }
 
@@ -375,13 +333,13 @@ test "a signal ends a live pass just as the end of input does" (
     command = "collect --into d {recordings.arguments}"
     stream = bytes_of("long")
     pass = stream[..Int(size) % (stream.size + 1)]
-    earlier = bytes_of(progress_path)
+    earlier = bytes_of(log.progress_path())
     stopped = stop_command(command, pass, signal)
-    kept = (read_file_bytes(progress_path), read_file(solved_path))
+    kept = (read_file_bytes(log.progress_path()), read_file(log.solved_path()))
 
-    write_file(progress_path, earlier)
+    write_file(log.progress_path(), earlier)
     expect stopped == run_command(command, input: pass)
-    expect kept == (read_file_bytes(progress_path), read_file(solved_path))
+    expect kept == (read_file_bytes(log.progress_path()), read_file(log.solved_path()))
   })
 }
 
@@ -392,14 +350,14 @@ test "a stopped pass is kept even if a later recording can't be read" with scena
     command = "collect --into d - missing more"
     expect stop_command(command, bytes_of("pass"), each(:int, :term, :hup)) == CommandResult {
       exit_code: 2,
-      stdout: solved_line,
+      stdout: log.solved_line(),
       stderr: "-: 3 valid frames, 0 bytes skipped\n"
         + "satpass: \"missing\": no such file or folder\n"
         + "more: 13 valid frames, 0 bytes skipped\n",
     }
 
     _ = stop_command("collect --into e - missing", bytes_of("pass"), :int)
-    expect run_command("collect --into e").stdout == progress_line(2)
+    expect run_command("collect --into e").stdout == log.progress_line(2)
   })
 }
 
@@ -409,18 +367,15 @@ table Twin | contents: Str {
   b        | "7a55ae1bdf527e34"
 }
 
-const twin_version = "03fbf3302b765b1c"
-const twin_path = "d/{twin_version}/log.txt"
-const twin_solved_line = "{twin_version} log.txt: solved, in {twin_path}\n"
-
-const clash_line =
-  "{twin_version}: two different files share this version; collect them into separate folders\n"
+const twins = Sample { version: "03fbf3302b765b1c", name: "log.txt", block_count: 2 }
 
 fn record_twins() {
   for twin in Twin.all {
     write_file(twin.name, twin.contents)
     outcome = run_command("encode {twin.name} --name log.txt --block-size 8 -o {twin.name}.stream")
-    expect outcome.exit_code == 0 and outcome.stdout == "" and outcome.stderr.contains(twin_version)
+    expect outcome.exit_code == 0
+      and outcome.stdout == ""
+      and outcome.stderr.contains(twins.version)
   }
 }
 
@@ -428,36 +383,35 @@ test "two files that share a version are refused" with scenarios {
   with_tool(() => {
     record_twins()
     write_file("other.txt", "hello\n")
-    expect run_command("encode other.txt -o c.stream").stderr.contains("c1ca3c602ea4e957")
-    other_line = "c1ca3c602ea4e957 other.txt: solved, in d/c1ca3c602ea4e957/other.txt\n"
+    other = Sample { version: "c1ca3c602ea4e957", name: "other.txt", block_count: 1 }
+    expect run_command("encode other.txt -o c.stream").stderr.contains(other.version)
 
     together = run_command("collect --into d a.stream b.stream c.stream")
-    expect (together.exit_code, together.stdout) == (2, clash_line + other_line)
+    expect (together.exit_code, together.stdout) == (2, twins.clash_line() + other.solved_line())
     main_host().edit_disk(disk => {
-      expect not disk.files.any((path, _) => path.contains(twin_version))
+      expect not disk.files.any((path, _) => path.contains(twins.version))
     })
 
-    expect run_command("collect --into d") == CommandResult { stdout: other_line }
+    expect run_command("collect --into d") == CommandResult { stdout: other.solved_line() }
 
     first = run_command("collect --into d b.stream")
-    expect (first.exit_code, first.stdout) == (0, twin_solved_line)
+    expect (first.exit_code, first.stdout) == (0, twins.solved_line())
 
     second = run_command("collect --into d a.stream")
-    expect (second.exit_code, second.stdout) == (2, clash_line)
+    expect (second.exit_code, second.stdout) == (2, twins.clash_line())
     expect run_command("collect --into d")
-      == CommandResult { stdout: twin_solved_line + other_line }
-    expect read_file(twin_path) == Twin.b.contents
+      == CommandResult { stdout: twins.solved_line() + other.solved_line() }
+    expect read_file(twins.solved_path()) == Twin.b.contents
   })
 }
 
 // The first `count` frames of a twin's stream, perhaps without the announcement that starts it.
 data TwinPass { twin: Twin, count: FrameCount, is_announced: Bool }
-type FrameCount = Int where 2 <= it <= 6
 type TwinRun = List<TwinPass> where 1 <= it.size <= 3
 type TwinRuns = List<TwinRun> where it.size <= 5
 
 fn twin_files() -> (List<u8>?, Text?) {
-  (read_file_bytes("d/{twin_version}.progress"), read_file(twin_path))
+  (read_file_bytes(twins.progress_path()), read_file(twins.solved_path()))
 }
 
 test "a run is refused just if a second file is announced, and then changes nothing" (
@@ -471,21 +425,21 @@ test "a run is refused just if a second file is announced, and then changes noth
       for at, pass in passes {
         frames = frames_in("{pass.twin.name}.stream")
         first = if pass.is_announced { 0 } else { 1 }
-        write_file("pass{at}", frames[first..pass.count].flat_map(sent => sent.to_bytes()))
+        write_file("pass{at}", stream_of(frames[first..pass.count]))
         command.add(" pass{at}")
         if pass.is_announced { announced.add(pass.twin) }
       }
 
       // A run that's refused mustn't even bring back a solved file that was removed.
-      main_host().edit_disk(disk => { _ = disk.files.swap_remove(twin_path) })
+      remove_files([twins.solved_path()])
       earlier = twin_files()
       outcome = run_command(command)
       if announced.size == 2 {
-        expect (outcome.exit_code, outcome.stdout) == (2, clash_line)
+        expect (outcome.exit_code, outcome.stdout) == (2, twins.clash_line())
         expect twin_files() == earlier
       } else {
         saved = announced
-        match read_file(twin_path) {
+        match read_file(twins.solved_path()) {
           some(contents) => {
             expect outcome.exit_code == 0
             expect saved.keys() is [twin] and contents == twin.contents
@@ -502,13 +456,13 @@ test "a refused run makes no folder, or an empty one if it's live" with scenario
     record_twins()
     both = bytes_of("a.stream") + bytes_of("b.stream")
     write_file("both", both)
-    expect run_command("collect --into d both").stdout == clash_line
+    expect run_command("collect --into d both").stdout == twins.clash_line()
     expect run_command("collect --into d") == trouble("\"d\": no such file or folder")
 
-    expect run_command("collect --into d -", input: both).stdout == clash_line
+    expect run_command("collect --into d -", input: both).stdout == twins.clash_line()
     expect run_command("collect --into d")
       == CommandResult { exit_code: 1, stdout: "no valid frames were found\n" }
-    expect take_folder().is_empty()
+    expect collected_files().is_empty()
   })
 }
 
@@ -531,30 +485,20 @@ test "a wrong frame at each end doesn't hold up the right ones between them" wit
       if edit frames[at] is :mixture(_, mixture) { mixture.payload[0] ^= 4 }
     }
 
-    faulty = frames.flat_map(sent => sent.to_bytes())
+    faulty = stream_of(frames)
     expect run_command("collect --into d -", input: faulty).exit_code == 0
     expect read_file_bytes("d/{frames[0].version().hex()}/photo") == contents
   })
 }
 
-// An earlier release couldn't solve this, from seeds 0 to 21 of log.txt with the same bit wrong in
-// the first and the last. Don't make it again with a later one.
-const held_up_progress: [u8] = embed "golden/held_up.progress"
-
 test "progress that an earlier release couldn't solve needs no new frames" with scenarios {
   with_tool(() => {
     record("announcement", 0, 0)
-    write_file(progress_path, held_up_progress)
-    expect run_command("collect --into d {each("", "announcement")}").stdout == solved_line
-    expect read_file(solved_path) == log_text
-    expect bytes_of(progress_path) == solved_progress
+    write_file(log.progress_path(), held_up_progress)
+    expect run_command("collect --into d {each("", "announcement")}").stdout == log.solved_line()
+    expect read_file(log.solved_path()) == log_text
+    expect bytes_of(log.progress_path()) == solved_progress
   })
-}
-
-// Records a pass as `record` does, in a format.
-fn record_in(format: Format, path: Str, first_seed: Int, count: Int) {
-  arguments = "-o {path} --block-size 8 --first-seed {first_seed} -n {count}"
-  expect run_command("encode log.txt {arguments} --format {format.name}").exit_code == 0
 }
 
 test "the report, the exit code and the progress are the same in every format" with scenarios {
@@ -563,15 +507,15 @@ test "the report, the exit code and the progress are the same in every format" w
   with_tool(() => {
     record("plain", 0, count)
     expected = run_command("collect --into d plain")
-    saved = bytes_of(progress_path)
-    main_host().edit_disk(disk => disk.files.retain((path, _) => not path.starts_with("d/")))
+    saved = bytes_of(log.progress_path())
+    remove_files(collected_files().keys())
 
-    record_in(format, "pass", 0, count)
+    record("pass", 0, count, format)
     expect format.read(bytes_of("pass")).frames == frames_in("plain")
 
     outcome = run_command("collect --into d pass {each("", "--format {format.name}")}")
     expect (outcome.exit_code, outcome.stdout) == (expected.exit_code, expected.stdout)
-    expect bytes_of(progress_path) == saved
+    expect bytes_of(log.progress_path()) == saved
   })
 }
 
@@ -579,13 +523,15 @@ test "hearing frames again in another format changes nothing" with scenarios {
   first = each(Format.all)
   second = each(Format.all)
   with_tool(() => {
-    record_in(first, "first", 0, 2)
-    record_in(second, "second", 0, 2)
-    expect run_command("collect --into d --format {first.name} first").stdout == progress_line(2)
+    record("first", 0, 2, first)
+    record("second", 0, 2, second)
+    expect run_command("collect --into d --format {first.name} first").stdout
+      == log.progress_line(2)
 
-    saved = bytes_of(progress_path)
-    expect run_command("collect --into d --format {second.name} second").stdout == progress_line(2)
-    expect bytes_of(progress_path) == saved
+    saved = bytes_of(log.progress_path())
+    expect run_command("collect --into d --format {second.name} second").stdout
+      == log.progress_line(2)
+    expect bytes_of(log.progress_path()) == saved
   })
 }
 
@@ -596,14 +542,9 @@ test "an unknown format is refused, and nothing is written" with scenarios {
     record("pass", 0, 2)
     outcome = run_command("{command} --format {value}")
     expect outcome.exit_code == 2 and outcome.stdout == "" and outcome.stderr.contains("--format")
-    expect read_file_bytes("a") is none and read_file_bytes(progress_path) is none
+    expect read_file_bytes("a") is none and read_file_bytes(log.progress_path()) is none
   })
 }
-
-const note_version = "b61d541527203600"
-
-const note_announcement = "1ACFFC1D41B61D54152720360000000000002E0000001100042DC71C2B35F9232872FE2A"
-  + "67C37D109EB7998AB215CC7A1489A5B480002CFE756E6F74652E7478745A5D2BEC"
 
 const station_log = "time|frame|station\r\n"
   + "2027-01-07 10:15:02|86A240404040E09C60868298986103F0"
@@ -615,64 +556,58 @@ const station_log = "time|frame|station\r\n"
   + "1ACFFC1D4DB61D541527\n"
   + "2036000000000800040A4D461D8FE3CADC\n"
 
-fn note_line(rank: Int) -> Text {
-  "{note_version} note.txt: {rank} of 5 independent frames, {5 - rank} more needed\n"
-}
-
 test "a file is collected from a station's log, a modem's KISS and piped hex" with scenarios {
   with_tool(() => {
-    write_file("note.txt", "hello from orbit\n")
+    write_file("note.txt", note_text)
     write_file("log.csv", station_log)
     encode_note = "encode note.txt --block-size 4 -n 2"
-    seed_1 = "1ACFFC1D4DB61D54152720360000000001000468656C6CF5632A5D"
     expect run_command("{encode_note} --format hex -o -") == CommandResult {
-      stdout: "{note_announcement}\n"
-        + "1ACFFC1D4DB61D5415272036000000000000041A4A43058741A9B2\n{seed_1}\n",
-      stderr: "{note_version} note.txt: 2 mixtures of 5 blocks; the next seed is 2\n",
+      stdout: hex_log(note_hex[..3]),
+      stderr: "{note.version} note.txt: 2 mixtures of 5 blocks; the next seed is 2\n",
     }
 
     expect run_command("collect --into d log.csv") == CommandResult {
       exit_code: 1,
-      stdout: "{note_version}: frames kept until an announcement is heard\n",
+      stdout: note.unannounced_line(),
       stderr: "log.csv: 2 valid frames in hex, 4 lines skipped\n",
     }
 
     expect run_command("{encode_note} --first-seed 20 --format kiss -o modem.bin")
       == CommandResult {
-        stderr: "{note_version} note.txt: 2 mixtures of 5 blocks; the next seed is 22\n",
+        stderr: "{note.version} note.txt: 2 mixtures of 5 blocks; the next seed is 22\n",
       }
 
     expect run_command("collect --into d modem.bin") == CommandResult {
       exit_code: 1,
-      stdout: note_line(3),
+      stdout: note.progress_line(3),
       stderr: "modem.bin: 3 valid frames in KISS, 0 packets skipped\n",
     }
 
     quoted = "\"1acffc1d4db61d5415272036000000001400041d0f491bffb6b314\"\n"
-      + "\"{note_announcement.lower_ascii()}\"\n"
+      + "\"{note_hex[0].lower_ascii()}\"\n"
       + "\"1acffc1d4db61d54152720360000000015000468282a71db950849\"\n"
     expect run_command("collect --into d -", input: quoted) == CommandResult {
       exit_code: 1,
-      stdout: note_line(3),
+      stdout: note.progress_line(3),
       stderr: "-: 3 valid frames in hex, 0 lines skipped\n",
     }
 
     expect run_command("collect --into e --format raw modem.bin log.csv") == CommandResult {
       exit_code: 1,
-      stdout: note_line(1),
+      stdout: note.progress_line(1),
       stderr: "modem.bin: 2 valid frames, 37 bytes skipped\n"
         + "log.csv: 0 valid frames, {station_log.size} bytes skipped\n",
     }
 
-    cut = "{seed_1}1ACFFC1D4DB61D54152720360000000005000417420F06ECC55EC31AC"
+    cut = "{note_hex[2]}{note_hex[5]}1AC"
     expect run_command("collect --into e modem.bin log.csv -", input: cut) == CommandResult {
-      stdout: "{note_version} note.txt: solved, in e/{note_version}/note.txt\n",
+      stdout: note.solved_line(into: "e"),
       stderr: "modem.bin: 3 valid frames in KISS, 0 packets skipped\n"
         + "log.csv: 2 valid frames in hex, 4 lines skipped\n"
         + "-: 2 valid frames in hex, 0 lines skipped\n",
     }
 
-    expect read_file("e/{note_version}/note.txt") == "hello from orbit\n"
+    expect read_file(note.solved_path(into: "e")) == note_text
 
     refused = run_command("collect --into d --format base64 log.csv")
     expect refused.exit_code == 2 and refused.stdout == "" and refused.stderr.contains("--format")
@@ -681,7 +616,7 @@ test "a file is collected from a station's log, a modem's KISS and piped hex" wi
 
 test "--format applies to a live pass, and to the recordings on each side of it" with scenarios {
   with_tool(() => {
-    record_in(:hex, "pass", 0, 2)
+    record("pass", 0, 2, :hex)
     expect run_command("collect --into d --format kiss pass - pass", input: bytes_of("pass"))
       == CommandResult {
         exit_code: 1,
@@ -697,11 +632,11 @@ test "a stopped pass keeps a whole frame whose packet or line hasn't ended" with
   format = each(Format.kiss, Format.hex)
   command = "collect --into d - {each("", "--format {format.name}")}"
   with_tool(() => {
-    record_in(format, "pass", 0, 2)
+    record("pass", 0, 2, format)
     stream = bytes_of("pass")
     stopped = stop_command(command, stream[..stream.size - 1], each(:int, :term, :hup))
-    expect (stopped.exit_code, stopped.stdout) == (1, progress_line(2))
-    expect run_command("collect --into d").stdout == progress_line(2)
+    expect (stopped.exit_code, stopped.stdout) == (1, log.progress_line(2))
+    expect run_command("collect --into d").stdout == log.progress_line(2)
   })
 }
 
@@ -715,31 +650,16 @@ test "a file can't hide its own frames, or add one to its stream" with scenarios
     expect run_command("encode trap -o pass {options}").exit_code == 0
 
     frames = format.read(bytes_of("pass")).frames
-    expect frames.flat_map(found => format.write(found)) == bytes_of("pass")
+    expect stream_of(frames, format) == bytes_of("pass")
     expect run_command("collect --into d pass").stdout
       == "73e92f721e8e5ecc trap: solved, in d/73e92f721e8e5ecc/trap\n"
   })
 }
 
-// Each of these is a file's announcement and then some of its mixtures, in hex.
-const battery_log: List<Text> = [
-  "1ACFFC1D412F6029B30E8E37AD00000000002D0000000B00040518843F17B84FCA753E"
-    + "F9D91A9268003ADA4A148AC59C105DE781F90E78ADBE6C6F672E7478743DA1BFCA",
-  "1ACFFC1D4D2F6029B30E8E37AD00000000000468780754FE386150",
-  "1ACFFC1D4D2F6029B30E8E37AD000000010004626174741B791882",
-  "1ACFFC1D4D2F6029B30E8E37AD0000000300040D0A7E7451CE22B5",
-]
+const second_note = Sample { version: "9ff05e61a42a359b", name: "note.txt", block_count: 3 }
 
-const orbit_note: List<Text> = [
-  note_announcement,
-  "1ACFFC1D4DB61D5415272036000000000000041A4A43058741A9B2",
-  "1ACFFC1D4DB61D54152720360000000001000468656C6CF5632A5D",
-  "1ACFFC1D4DB61D541527203600000000030004756A2577600DCEAB",
-  "1ACFFC1D4DB61D5415272036000000000400041D420F06250FB513",
-  "1ACFFC1D4DB61D54152720360000000005000417420F06ECC55EC3",
-]
-
-const second_note: List<Text> = [
+// Its announcement, and then just enough mixtures.
+const second_note_hex: List<Text> = [
   "1ACFFC1D419FF05E61A42A359B00000000002E0000000C0004D9A4C6676A62CB3B8CA0"
     + "B8459AB341837CDBA8543316C8574B454CCC24D4C6906E6F74652E74787459D69A95",
   "1ACFFC1D4D9FF05E61A42A359B000000000004662C630136FF738A",
@@ -747,56 +667,52 @@ const second_note: List<Text> = [
   "1ACFFC1D4D9FF05E61A42A359B000000030004090C0266F32F66BF",
 ]
 
-const capital_note: List<Text> = [
+// A whole file that's named Note.txt.
+const capital_note_hex: List<Text> = [
   "1ACFFC1D412F96EDF82ADA0B8A00000000002E00000003000498EA6E4F216F2FB4B69F"
     + "FF9B3A44842C38686CA685F3F55DC48C5D3FB1107BE44E6F74652E747874FC8162B6",
   "1ACFFC1D4D2F96EDF82ADA0B8A00000000000468690A0052BA30DB",
 ]
 
-fn hex_log(lines: [Text]) -> Text { lines.join("\n") + "\n" }
-
 test "--only collects one name, and the folder doesn't remember that" with scenarios {
-  log_line = "2f6029b30e8e37ad log.txt: 1 of 3 independent frames, 2 more needed\n"
-  note_solved_line = "{note_version} note.txt: solved, in d/{note_version}/note.txt\n"
   with_tool(() => {
     write_file(
       "pass1",
-      hex_log(battery_log[..1] + battery_log[2..] + orbit_note[..4] + capital_note),
+      hex_log(battery_hex[..1] + battery_hex[2..] + note_hex[..4] + capital_note_hex),
     )
-    write_file("pass2", hex_log(battery_log[..2]))
+    write_file("pass2", hex_log(battery_hex[..2]))
     expect run_command("collect --into d --only note.txt pass1") == CommandResult {
       exit_code: 1,
-      stdout: note_line(3),
+      stdout: note.progress_line(3),
       stderr: "pass1: 9 valid frames in hex, 0 lines skipped\n",
     }
 
     second = run_command("collect --into d pass2")
-    expect (second.exit_code, second.stdout) == (1, log_line)
+    expect (second.exit_code, second.stdout) == (1, battery.progress_line(1))
 
-    mixtures = hex_log(battery_log[2..] + orbit_note[4..])
+    mixtures = hex_log(battery_hex[2..] + note_hex[4..])
     expect run_command("collect --into d --only note.txt -", input: mixtures) == CommandResult {
-      stdout: note_solved_line,
+      stdout: note.solved_line(),
       stderr: "-: 4 valid frames in hex, 0 lines skipped\n",
     }
 
-    expect read_file("d/{note_version}/note.txt") == "hello from orbit\n"
+    expect read_file(note.solved_path()) == note_text
     expect run_command("collect --into d")
-      == CommandResult { exit_code: 1, stdout: log_line + note_solved_line }
+      == CommandResult { exit_code: 1, stdout: battery.progress_line(1) + note.solved_line() }
     expect run_command("collect --into d --only note.txt")
-      == CommandResult { stdout: note_solved_line }
+      == CommandResult { stdout: note.solved_line() }
   })
 }
 
 test "--only reports on each version of the name that the recordings have" with scenarios {
-  second_path = "e/9ff05e61a42a359b/note.txt"
   with_tool(() => {
-    write_file("both", hex_log(second_note + battery_log + orbit_note[..3]))
-    write_file("other", hex_log(battery_log))
+    write_file("both", hex_log(second_note_hex + battery_hex + note_hex[..3]))
+    write_file("other", hex_log(battery_hex))
     both = run_command("collect --into e --only note.txt both")
     expect both.exit_code == 1
-    expect both.stdout == "9ff05e61a42a359b note.txt: solved, in {second_path}\n{note_line(2)}"
-    expect read_file(second_path) == "hello again\n"
-    expect read_file("e/2f6029b30e8e37ad/log.txt") is none
+    expect both.stdout == second_note.solved_line(into: "e") + note.progress_line(2)
+    expect read_file(second_note.solved_path(into: "e")) == "hello again\n"
+    expect read_file(battery.solved_path(into: "e")) is none
 
     expect run_command("collect --into e --only note.txt other") == CommandResult {
       exit_code: 1,
@@ -815,7 +731,7 @@ test "--only reports on each version of the name that the recordings have" with 
 test "--only refuses a name that encode would, and nothing is written" with scenarios {
   name = each("e/note.txt", "", ".", "..", "a\\b", "a\tb", "n".repeat(256))
   with_tool(() => {
-    write_file("both", hex_log(second_note + battery_log + orbit_note[..3]))
+    write_file("both", hex_log(second_note_hex + battery_hex + note_hex[..3]))
     expect run_command("encode log.txt -o a --name '{name}'").exit_code == 2
 
     outcome = run_command("collect --into e --only '{name}' both")
@@ -835,27 +751,26 @@ test "--only keeps frames that have no announcement yet, and doesn't report them
     expect (early.exit_code, early.stdout) == (1, not_found_line)
     expect run_command(collect_log) == CommandResult { exit_code: 1, stdout: not_found_line }
 
-    late = run_command("{collect_log} announcement -", input: hex_log(orbit_note[1..]))
-    expect (late.exit_code, late.stdout) == (0, solved_line)
-    expect read_file(solved_path) == log_text
+    late = run_command("{collect_log} announcement -", input: hex_log(note_hex[1..]))
+    expect (late.exit_code, late.stdout) == (0, log.solved_line())
+    expect read_file(log.solved_path()) == log_text
   })
 }
 
 test "another file's damaged progress doesn't fail a run with --only" with scenarios {
   with_tool(() => {
     record("pass", 0, 14)
-    write_file("note", hex_log(orbit_note))
-    write_file(progress_path, "damaged")
-    solved = "{note_version} note.txt: solved, in d/{note_version}/note.txt\n"
+    write_file("note", hex_log(note_hex))
+    write_file(log.progress_path(), "damaged")
     expect run_command("collect --into d --only note.txt pass note") == CommandResult {
-      stdout: solved,
+      stdout: note.solved_line(),
       stderr: "pass: 15 valid frames, 0 bytes skipped\nnote: 6 valid frames in hex, 0 lines skipped\n",
     }
 
     // Here nothing says that it's another file's.
     expect run_command("collect --into d --only note.txt")
-      == CommandResult { stdout: solved, stderr: damage_message }
-    expect read_file(progress_path) == "damaged"
+      == CommandResult { stdout: note.solved_line(), stderr: log.damage_message() }
+    expect read_file(log.progress_path()) == "damaged"
   })
 }
 
@@ -863,17 +778,17 @@ test "damaged progress fails a run with --only if it may hide the wanted file" w
   with_tool(() => {
     record("pass", 0, 14)
     _ = run_command("encode log.txt -o second_version")
-    write_file(progress_path, "damaged")
+    write_file(log.progress_path(), "damaged")
     expect run_command(collect_log)
-      == CommandResult { exit_code: 2, stdout: not_found_line, stderr: damage_message }
+      == CommandResult { exit_code: 2, stdout: not_found_line, stderr: log.damage_message() }
 
     unannounced = run_command("{collect_log} -", input: bytes_of("pass")[1..])
     expect (unannounced.exit_code, unannounced.stdout) == (2, not_found_line)
 
     announced = run_command("{collect_log} pass {each("", "second_version")}")
-    expect announced.exit_code == 2 and announced.stderr.ends_with(damage_message)
+    expect announced.exit_code == 2 and announced.stderr.ends_with(log.damage_message())
     expect not announced.stdout.contains(not_found_line)
-    expect read_file(progress_path) == "damaged"
+    expect read_file(log.progress_path()) == "damaged"
   })
 }
 
@@ -905,21 +820,7 @@ fn recording_of(bursts: [Burst], format: Format) -> List<u8> {
     }
   }
 
-  frames.flat_map(sent => format.write(sent))
-}
-
-// Empties the folder d, and returns what it had.
-fn take_folder() -> Map<Text, List<u8>> {
-  var files = Map<Text, List<u8>>()
-  main_host().edit_disk(disk => {
-    for path, contents in disk.files {
-      if path.starts_with("d/") { files[path] = contents }
-    }
-
-    disk.files.retain((path, _) => not files.has(path))
-  })
-
-  files
+  stream_of(frames, format)
 }
 
 test "--only acts as a plain run would if the other names had never been sent" (
@@ -936,11 +837,12 @@ test "--only acts as a plain run would if the other names had never been sent" (
     _ = run_command("collect --into d earlier")
     plain = run_command("collect --into d -", input: recording_of(kept, format))
     lines = plain.stdout.lines().filter(line => line.contains(" {name}: "))
-    expected_files = take_folder()
+    expected_files = collected_files()
+    remove_files(expected_files.keys())
 
     _ = run_command("collect --into d earlier")
     outcome = run_command("collect --into d --only '{name}' -", input: recording_of(pass, format))
-    expect take_folder() == expected_files
+    expect collected_files() == expected_files
     if lines.is_empty() {
       expect (outcome.exit_code, outcome.stdout) == (1, "nothing was found for {name}\n")
     } else {
@@ -954,22 +856,22 @@ test "--only neither solves nor writes out another file that the folder has" wit
   saved = each(early_progress, held_up_progress, solved_progress)
   with_tool(() => {
     record("pass", 0, 14)
-    write_file(progress_path, saved)
+    write_file(log.progress_path(), saved)
     outcome = run_command("collect --into d --only log {each("", "pass")}")
     expect (outcome.exit_code, outcome.stdout) == (1, "nothing was found for log\n")
-    expect bytes_of(progress_path) == saved
-    expect take_folder().size == 1
+    expect bytes_of(log.progress_path()) == saved
+    expect collected_files().size == 1
   })
 }
 
 test "--only applies to a stopped pass, and to the recordings on each side of it" with scenarios {
   with_tool(() => {
-    record_in(:hex, "pass", 0, 14)
-    write_file("note", hex_log(orbit_note))
-    live = concat([hex_log(second_note), bytes_of("pass")])
+    record("pass", 0, 14, :hex)
+    write_file("note", hex_log(note_hex))
+    live = concat([hex_log(second_note_hex), bytes_of("pass")])
     stopped = stop_command("{collect_log} note - note", live, each(:int, :term, :hup))
-    expect (stopped.exit_code, stopped.stdout) == (0, solved_line)
-    expect take_folder().keys().sorted() == [progress_path, solved_path]
+    expect (stopped.exit_code, stopped.stdout) == (0, log.solved_line())
+    expect collected_files().keys().sorted() == [log.progress_path(), log.solved_path()]
   })
 }
 
@@ -986,7 +888,7 @@ test "a run with --only takes turns with one that announces its frames" with sce
 test "whatever fails, a run with --only exits with 0 only once its file is kept" with scenarios {
   with_collection_begun(() => {
     write_file("mixtures", bytes_of("long")[1..])
-    write_file("note", hex_log(orbit_note))
+    write_file("note", hex_log(note_hex))
     check_all_or_nothing("{collect_log} note mixtures", reads: ["collect --into d"])
   })
 }
@@ -1002,15 +904,15 @@ test "--only reports a clash just if either file has the name, and writes neithe
     _ = run_command("encode hello --name {twin_names[0]} -o a")
     _ = run_command("encode hello --name {twin_names[1]} -o b")
     _ = run_command("collect --into d {earlier}")
-    var progress = take_folder()
-    progress.retain((path, _) => path.ends_with(".progress"))
-    for path, contents in progress { write_file(path, contents) }
+    remove_files(collected_files().keys().filter(path => not path.ends_with(".progress")))
+    progress = collected_files()
 
     outcome = run_command("collect --into d --only {name} {recordings}")
-    expect take_folder() == progress
+    expect collected_files() == progress
     if twin_names.has(name) {
       expect outcome.exit_code == 2
-      expect outcome.stdout == clash_line.replace(twin_version, "f4c9b7e49adf079c")
+      expect outcome.stdout
+        == Sample { version: "f4c9b7e49adf079c", name, block_count: 1 }.clash_line()
     } else {
       expect (outcome.exit_code, outcome.stdout) == (1, not_found_line)
     }
@@ -1018,35 +920,35 @@ test "--only reports a clash just if either file has the name, and writes neithe
 }
 
 test "a recording that can't be read ends the run only before a live one" with scenarios {
-  solved = "{note_version} note.txt: solved, in d/{note_version}/note.txt\n"
   missing = "satpass: \"mistyped\": no such file or folder\n"
   rest_counts = "rest: 2 valid frames in hex, 0 lines skipped\n"
   with_tool(() => {
-    write_file("rest", hex_log(orbit_note[4..]))
-    expect run_command("collect --into d - mistyped", input: hex_log(orbit_note[..4]))
+    write_file("rest", hex_log(note_hex[4..]))
+    expect run_command("collect --into d - mistyped", input: hex_log(note_hex[..4]))
       == CommandResult {
         exit_code: 2,
-        stdout: note_line(3),
+        stdout: note.progress_line(3),
         stderr: "-: 4 valid frames in hex, 0 lines skipped\n{missing}",
       }
 
     expect run_command("collect --into d rest mistyped -", input: bytes_of("rest"))
       == CommandResult { exit_code: 2, stderr: rest_counts + missing }
-    expect run_command("collect --into d") == CommandResult { exit_code: 1, stdout: note_line(3) }
+    expect run_command("collect --into d")
+      == CommandResult { exit_code: 1, stdout: note.progress_line(3) }
 
     expect run_command("collect --into d - mistyped rest", input: "static\n") == CommandResult {
       exit_code: 2,
-      stdout: solved,
+      stdout: note.solved_line(),
       stderr: "-: 0 valid frames, 7 bytes skipped\n{missing}{rest_counts}",
     }
 
-    expect run_command("collect --into d") == CommandResult { stdout: solved }
+    expect run_command("collect --into d") == CommandResult { stdout: note.solved_line() }
   })
 }
 
 test "a folder that can't be made ends a live run before any input" with scenarios {
   with_tool(() => {
-    write_file("note.txt", "hello from orbit\n")
+    write_file("note.txt", note_text)
     command = "collect --into note.txt/d -"
     expect start_command(command).wait_for_exit(1s) == 2
     expect run_command(command, input: "static\n") == trouble("\"note.txt/d\": it isn't a folder")
@@ -1065,11 +967,11 @@ test "a run that hears nothing makes the folder just if it comes to a live recor
   })
 }
 
-const waiting_line = "{log_version}: waiting for another run to finish; leave both running\n"
+const waiting_line = "{log.version}: waiting for another run to finish; leave both running\n"
 
 // Takes log.txt's turn, as a run does while it's solving.
 fn hold_progress(time: Duration) {
-  main_host().run_function(() => io.update("d/{log_version}.progress", saved => {
+  main_host().run_function(() => io.update("d/{log.version}.progress", saved => {
     _ = tasks.sleep(time)
     saved else panic("the collection has begun")
   }))
@@ -1093,7 +995,7 @@ test "a run waits as long as it takes, and says so once after 10 seconds" with s
     )
 
     expect waiter.wait_for_exit(1m) == 0
-    expect waiter.stdout() == solved_line
+    expect waiter.stdout() == log.solved_line()
     expect waiter.stderr() == counts + if time > 10s { waiting_line } else { "" }
   })
 }
