@@ -1,259 +1,23 @@
 // These tests run the real main on a simulated machine.
+import unix
 import server/scenarios {
   CommandResult, check_all_or_nothing, check_concurrent, main_host, read_file, read_file_bytes,
   run_command, start_command, write_file,
 }
-import tasks
-import unix
 import ./end_to_end/helpers {
   FrameCount, Sample, battery, battery_hex, bytes_of, collected_files, early_progress, frames_in,
-  held_up_progress, hex_log, log, log_text, note, note_hex, note_text, partial_progress, record,
-  remove_files, solved_progress, stop_command, stream_of, trouble,
+  held_up_progress, hex_log, log, log_text, note, note_hex, note_text, record, remove_files,
+  solved_progress, stop_command, stream_of, trouble,
 }
 
 // Runs a test's commands on a machine that starts with log.txt, which is 5 blocks of 8 bytes.
-fn with_tool(scene: fn()) {
+pub fn with_tool(scene: fn()) {
   scenarios.run(main, autostart: false, files: [("log.txt", log_text)], scene)
-}
-
-test "encode writes a stream, and says where the next one should start" with scenarios {
-  with_tool(() => {
-    expect run_command("encode log.txt -o a --block-size 8") == CommandResult {
-      stderr: "{log.version} log.txt: 50 mixtures of 5 blocks; the next seed is 50\n",
-    }
-
-    expect frames_in("a").size == 54
-
-    _ = run_command("encode log.txt -o b --block-size 8 --first-seed 48 -n 2")
-    expect frames_in("b") == [frames_in("a")[0]] + frames_in("a")[52..]
-
-    _ = run_command("encode ./log.txt -o c --name today.txt -n 0")
-    expect frames_in("c") is [:announcement(announced)] and announced.name == "today.txt"
-  })
-}
-
-test "encode refuses what it can't send" with scenarios {
-  with_tool(() => {
-    write_file("large", List.filled(65_536, u8(0)))
-    write_file("a\\b", "")
-    expect run_command("encode missing -o a") == trouble("\"missing\": no such file or folder")
-    expect run_command("encode log.txt -o ./log.txt")
-      == trouble("--out would replace the file that's being encoded")
-    expect run_command("encode large -o a --block-size 1")
-      == trouble("the file needs a --block-size of at least 2")
-    expect run_command("encode log.txt -o a --first-seed 4294967295 -n 2")
-      == trouble("--first-seed and --frames go past the last seed, 4294967295")
-    expect run_command("encode 'a\\b' -o a")
-      == trouble("the file's name can't be announced, so give another with --name")
-    for option in ["--block-size 0", "--block-size 65536", "--announce-every 0", "--name ../a"] {
-      expect run_command("encode log.txt -o a {option}").exit_code == 2
-    }
-
-    expect read_file("a") is none
-    expect read_file("log.txt") == log_text
-  })
-}
-
-test "a file is rebuilt over several passes" with scenarios {
-  with_tool(() => {
-    record("pass1", 0, 2)
-    record("pass2", 2, 12)
-    expect run_command("collect --into d pass1") == CommandResult {
-      exit_code: 1,
-      stdout: log.progress_line(2),
-      stderr: "pass1: 3 valid frames, 0 bytes skipped\n",
-    }
-
-    expect run_command("collect --into d pass1 pass1").stdout == log.progress_line(2)
-    expect run_command("collect --into d")
-      == CommandResult { exit_code: 1, stdout: log.progress_line(2) }
-    expect read_file(log.solved_path()) is none
-
-    expect run_command("collect --into d pass2") == CommandResult {
-      stdout: log.solved_line(),
-      stderr: "pass2: 13 valid frames, 0 bytes skipped\n",
-    }
-
-    expect read_file(log.solved_path()) == log_text
-    expect run_command("collect --into d") == CommandResult { stdout: log.solved_line() }
-  })
-}
-
-test "frames are saved until a later pass brings their announcement" with scenarios {
-  with_tool(() => {
-    record("mixtures", 0, 14)
-    record("announcement", 0, 0)
-    stream = bytes_of("mixtures")
-    expect run_command("collect --into d -", input: stream[1..]) == CommandResult {
-      exit_code: 1,
-      stdout: log.unannounced_line(),
-      stderr: "-: 14 valid frames, 67 bytes skipped\n",
-    }
-
-    expect run_command("collect --into d announcement").stdout == log.solved_line()
-    expect read_file(log.solved_path()) == log_text
-  })
-}
-
-test "two versions of one name are solved apart" with scenarios {
-  with_tool(() => {
-    record("old", 0, 14)
-    write_file("log.txt", log_text.replace("7.9", "7.4"))
-    record("new", 0, 14)
-    new = Sample { ..log, version: frames_in("new")[0].version().hex() }
-    var mixed = List<u8>()
-    for at, sent in frames_in("old") { mixed += sent.to_bytes() + frames_in("new")[at].to_bytes() }
-
-    expect run_command("collect --into d -", input: mixed).stdout
-      == log.solved_line() + new.solved_line()
-    expect read_file(log.solved_path()) == log_text
-    expect read_file(new.solved_path()) == read_file("log.txt")
-  })
-}
-
-test "a recording that can't be read, or has no frames, changes nothing" with scenarios {
-  with_tool(() => {
-    record("pass", 0, 2)
-    expect run_command("collect --into d pass missing").exit_code == 2
-    expect run_command("collect --into d log.txt") == CommandResult {
-      exit_code: 1,
-      stdout: "no valid frames were found\n",
-      stderr: "log.txt: 0 valid frames, 39 bytes skipped\n",
-    }
-
-    expect run_command("collect --into d") == trouble("\"d\": no such file or folder")
-  })
-}
-
-test "a wrong frame with a right checksum holds the file up until more are heard" with scenarios {
-  with_tool(() => {
-    record("pass", 0, 14)
-    var frames = frames_in("pass")
-
-    // The file can't be solved without this one until there are spare frames.
-    if edit frames[4] is :mixture(_, mixture) { mixture.payload[3] ^= 4 }
-
-    // Hear just enough to solve every block.
-    var heard = 0, outcome = CommandResult { stdout: "more needed\n" }
-    while outcome.stdout.ends_with("more needed\n") {
-      outcome = run_command("collect --into d -", input: frames[heard].to_bytes())
-      heard += 1
-    }
-
-    expect outcome.exit_code == 1
-    expect outcome.stdout
-      == "{log.version} log.txt: a frame passed its checksum but is wrong, more needed to find it\n"
-    expect read_file(log.solved_path()) is none
-
-    rest = stream_of(frames[heard..])
-    expect run_command("collect --into d -", input: rest).stdout == log.solved_line()
-    expect read_file(log.solved_path()) == log_text
-  })
-}
-
-test "two frames with the same wrong bit don't spoil the file for good" with scenarios {
-  with_tool(() => {
-    record("faulty", 0, 14)
-    var frames = frames_in("faulty")
-    for at in [1, 2] {
-      if edit frames[at] is :mixture(_, mixture) { mixture.payload[3] ^= 4 }
-    }
-
-    faulty = stream_of(frames[..7])
-    expect run_command("collect --into d -", input: faulty).exit_code == 1
-
-    // None of these passes is enough by itself.
-    for pass in 0..4 {
-      record("pass", 100 + 3 * pass, 3)
-      _ = run_command("collect --into d pass")
-    }
-
-    expect run_command("collect --into d") == CommandResult { stdout: log.solved_line() }
-    expect read_file(log.solved_path()) == log_text
-  })
-}
-
-test "a solved file that's been edited is left alone, and a removed one comes back" with scenarios {
-  with_tool(() => {
-    record("pass", 0, 14)
-    _ = run_command("collect --into d pass")
-    write_file(log.solved_path(), "my notes")
-    expect run_command("collect --into d") == CommandResult {
-      exit_code: 2,
-      stdout: "{log.version} log.txt: solved, but a different file is in the way at {log.solved_path()}\n",
-    }
-
-    expect read_file(log.solved_path()) == "my notes"
-
-    remove_files([log.solved_path()])
-    expect run_command("collect --into d") == CommandResult { stdout: log.solved_line() }
-    expect read_file(log.solved_path()) == log_text
-  })
-}
-
-test "damaged progress is reported and kept" (position: u16, is_cut: Bool) with scenarios {
-  with_tool(() => {
-    record("pass", 0, 2)
-    _ = run_command("collect --into d pass")
-    var saved = bytes_of(log.progress_path())
-    at = Int(position) % saved.size
-    if is_cut { saved.truncate(at) } else { saved[at] ^= 1 }
-    write_file(log.progress_path(), saved)
-
-    // Another version in the same run is still collected.
-    _ = run_command("encode log.txt -o other")
-    outcome = run_command("collect --into d pass other")
-    expect outcome.exit_code == 2
-    expect outcome.stderr.ends_with(log.damage_message())
-    expect outcome.stdout.lines() is [line] and line.contains("solved, in")
-    expect run_command("collect --into d").stderr == log.damage_message()
-    expect read_file_bytes(log.progress_path()) == saved
-  })
-}
-
-test "another version's progress isn't taken for this one's" with scenarios {
-  with_tool(() => {
-    record("pass", 0, 2)
-    _ = run_command("encode log.txt -o other -n 0")
-    _ = run_command("collect --into d other")
-    write_file(log.progress_path(), bytes_of("d/{frames_in("other")[0].version().hex()}.progress"))
-    expect run_command("collect --into d pass").stderr.ends_with(log.damage_message())
-  })
-}
-
-test "a user's own files in the folder are passed over, and left alone" with scenarios {
-  own = ["d/log.txt", "d/a.progress", "d/{log.version}00.progress", "d/{log.version}/notes"]
-  with_tool(() => {
-    for path in own { write_file(path, "mine") }
-    record("pass", 0, 14)
-    expect run_command("collect --into d pass").stdout == log.solved_line()
-    expect run_command("collect --into d") == CommandResult { stdout: log.solved_line() }
-    expect own.all(path => read_file(path) == "mine")
-  })
-}
-
-test "progress that the first release saved still counts" with scenarios {
-  with_tool(() => {
-    record("announcement", 0, 0)
-    record("rest", 2, 12)
-    write_file(log.progress_path(), each(early_progress, partial_progress))
-    expect run_command("collect --into d announcement").stdout == log.progress_line(2)
-    expect run_command("collect --into d rest").stdout == log.solved_line()
-    expect read_file(log.solved_path()) == log_text
-  })
-}
-
-test "a file that the first release solved is still written out" with scenarios {
-  with_tool(() => {
-    write_file(log.progress_path(), solved_progress)
-    expect run_command("collect --into d") == CommandResult { stdout: log.solved_line() }
-    expect read_file(log.solved_path()) == log_text
-  })
 }
 
 // The folder starts with two frames. Each short pass adds to them, and the long one solves the
 // file.
-fn with_collection_begun(scene: fn()) {
+pub fn with_collection_begun(scene: fn()) {
   with_tool(() => {
     record("first", 0, 2)
     record("short1", 2, 1)
@@ -261,48 +25,6 @@ fn with_collection_begun(scene: fn()) {
     record("long", 4, 12)
     expect run_command("collect --into d first").stdout == log.progress_line(2)
     scene()
-  })
-}
-
-test "whatever fails, a pass is kept whole or can be collected again" with scenarios {
-  command = each("collect --into d short1", "collect --into d long")
-  with_collection_begun(() => check_all_or_nothing(command, reads: ["collect --into d"]))
-}
-
-test "two runs at once act as if one ran after the other" with scenarios {
-  first = each("short1", "long", "")
-  second = each("short2", "long", "")
-  with_collection_begun(() => {
-    check_concurrent("collect --into d {first}", "collect --into d {second}", reads: [
-      "collect --into d",
-    ])
-  })
-}
-
-test "whatever fails, frames that wait for their announcement aren't lost" with scenarios {
-  command = each("collect --into d announcement", "collect --into d long")
-  with_tool(() => {
-    record("announcement", 0, 0)
-    record("long", 2, 12)
-    write_file(log.progress_path(), early_progress)
-    check_all_or_nothing(command, reads: ["collect --into d"])
-  })
-}
-
-test "whatever fails, a version's first pass is kept whole or not at all" with scenarios {
-  with_collection_begun(() => {
-    _ = run_command("encode log.txt -o other --block-size 9 -n {each(2, 12)}")
-    check_all_or_nothing("collect --into d other", reads: ["collect --into d"])
-  })
-}
-
-test "two runs that start a collection at once both count" with scenarios {
-  with_tool(() => {
-    record("first", 0, 2)
-    record("second", 2, each(1, 12))
-    check_concurrent("collect --into d first", "collect --into d second", reads: [
-      "collect --into d",
-    ])
   })
 }
 
@@ -472,32 +194,6 @@ test "of two runs at once whose files share a version, one is refused" with scen
     check_concurrent("collect --into d a.stream", "collect --into d b.stream", reads: [
       "collect --into d",
     ])
-  })
-}
-
-test "a wrong frame at each end doesn't hold up the right ones between them" with scenarios {
-  with_tool(() => {
-    contents = List.filled_by(100, at => u8(at))
-    write_file("photo", contents)
-    _ = run_command("encode photo -o pass --block-size 1 -n 1002 --announce-every 1002")
-    var frames = frames_in("pass")
-    for at in [1, 1002] {
-      if edit frames[at] is :mixture(_, mixture) { mixture.payload[0] ^= 4 }
-    }
-
-    faulty = stream_of(frames)
-    expect run_command("collect --into d -", input: faulty).exit_code == 0
-    expect read_file_bytes("d/{frames[0].version().hex()}/photo") == contents
-  })
-}
-
-test "progress that an earlier release couldn't solve needs no new frames" with scenarios {
-  with_tool(() => {
-    record("announcement", 0, 0)
-    write_file(log.progress_path(), held_up_progress)
-    expect run_command("collect --into d {each("", "announcement")}").stdout == log.solved_line()
-    expect read_file(log.solved_path()) == log_text
-    expect bytes_of(log.progress_path()) == solved_progress
   })
 }
 
@@ -964,39 +660,6 @@ test "a run that hears nothing makes the folder just if it comes to a live recor
     _ = run_command("collect --into d/e {earlier} {recording} {each("", "--only note.txt")}")
     is_made = main_host().edit_disk(disk => disk.is_folder("d/e"))
     expect is_made == (earlier != "missing" and recording != "log.txt")
-  })
-}
-
-const waiting_line = "{log.version}: waiting for another run to finish; leave both running\n"
-
-// Takes log.txt's turn, as a run does while it's solving.
-fn hold_progress(time: Duration) {
-  main_host().run_function(() => io.update("d/{log.version}.progress", saved => {
-    _ = tasks.sleep(time)
-    saved else panic("the collection has begun")
-  }))
-}
-
-test "a run waits as long as it takes, and says so once after 10 seconds" with scenarios {
-  time = each(1s, 9s, 11s, 25s, 20m)
-  signal: unix.SignalKind? = each(none, :int)
-  counts = "-: 13 valid frames, 0 bytes skipped\n"
-  with_collection_begun(() => {
-    waiter = start_command("collect --into d -")
-    waiter.type_bytes(bytes_of("long"))
-    _ = tasks.all(
-      () => hold_progress(time),
-      () => {
-        _ = tasks.sleep(200ms)
-        if signal is some(sent) { waiter.signal(sent) } else { waiter.close_input() }
-        _ = tasks.sleep(10.5s)
-        expect waiter.stderr().contains(waiting_line) == (time > 10s)
-      },
-    )
-
-    expect waiter.wait_for_exit(1m) == 0
-    expect waiter.stdout() == log.solved_line()
-    expect waiter.stderr() == counts + if time > 10s { waiting_line } else { "" }
   })
 }
 

@@ -1,7 +1,7 @@
 // What the tests in this folder share. A helper that serves one subject is in that subject's file.
-import server/scenarios { CommandResult, main_host, read_file_bytes, run_command, start_command }
 import tasks
 import unix
+import server/scenarios { CommandResult, main_host, read_file_bytes, run_command, start_command }
 import ../formats { Format }
 import ../frame { Frame, scan }
 
