@@ -74,6 +74,17 @@ pub const battery_hex: List<Text> = [
   "1ACFFC1D4D2F6029B30E8E37AD0000000300040D0A7E7451CE22B5",
 ]
 
+pub const second_note = Sample { version: "9ff05e61a42a359b", name: "note.txt", block_count: 3 }
+
+// Its announcement, and then just enough mixtures.
+pub const second_note_hex: List<Text> = [
+  "1ACFFC1D419FF05E61A42A359B00000000002E0000000C0004D9A4C6676A62CB3B8CA0"
+    + "B8459AB341837CDBA8543316C8574B454CCC24D4C6906E6F74652E74787459D69A95",
+  "1ACFFC1D4D9FF05E61A42A359B000000000004662C630136FF738A",
+  "1ACFFC1D4D9FF05E61A42A359B00000001000468656C6CBB87B868",
+  "1ACFFC1D4D9FF05E61A42A359B000000030004090C0266F32F66BF",
+]
+
 // How many frames a generated pass has.
 pub type FrameCount = Int where 2 <= it <= 6
 
