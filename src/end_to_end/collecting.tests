@@ -1,7 +1,10 @@
 // Collecting files over several passes, and writing them out.
 import server/scenarios { CommandResult, read_file, run_command, write_file }
 import ../main { with_tool }
-import ./helpers { Sample, bytes_of, frames_in, log, log_text, record, remove_files, trouble }
+import ./helpers {
+  Sample, bytes_of, frames_in, hex_log, log, log_text, note, note_hex, record, remove_files,
+  trouble,
+}
 
 test "a file is rebuilt over several passes" with scenarios {
   with_tool(() => {
@@ -79,10 +82,8 @@ test "a solved file that's been edited is left alone, and a removed one comes ba
     record("pass", 0, 14)
     _ = run_command("collect --into d pass")
     write_file(log.solved_path(), "my notes")
-    expect run_command("collect --into d") == CommandResult {
-      exit_code: 2,
-      stdout: "{log.version} log.txt: solved, but a different file is in the way at {log.solved_path()}\n",
-    }
+    expect run_command("collect --into d")
+      == CommandResult { exit_code: 2, stdout: log.blocked_line() }
 
     expect read_file(log.solved_path()) == "my notes"
 
@@ -100,5 +101,30 @@ test "a user's own files in the folder are passed over, and left alone" with sce
     expect run_command("collect --into d pass").stdout == log.solved_line()
     expect run_command("collect --into d") == CommandResult { stdout: log.solved_line() }
     expect own.all(path => read_file(path) == "mine")
+  })
+}
+
+test "a file that's in the way of the first copy is left alone" with scenarios {
+  with_tool(() => {
+    write_file("pass", hex_log(note_hex))
+    write_file(note.solved_path(), "my own notes\n")
+    outcome = run_command("collect --into d pass")
+    expect (outcome.exit_code, outcome.stdout) == (2, note.blocked_line())
+    expect read_file(note.solved_path()) == "my own notes\n"
+  })
+}
+
+test "an empty file is written out as soon as it's announced" with scenarios {
+  empty = Sample { version: "550a5d7c2eefa5e0", name: "empty", block_count: 0 }
+  announcement = "1ACFFC1D41550A5D7C2EEFA5E000000000002B0000000000E8E3B0C44298FC1C149AFBF4C8996FB9"
+    + "2427AE41E4649B934CA495991B7852B855656D7074798E7ADFFC"
+  with_tool(() => {
+    write_file("pass", hex_log([announcement]))
+    expect run_command("collect --into d pass") == CommandResult {
+      stdout: empty.solved_line(),
+      stderr: "pass: 1 valid frame in hex, 0 lines skipped\n",
+    }
+
+    expect read_file(empty.solved_path()) == ""
   })
 }

@@ -1,7 +1,7 @@
 // What `encode` writes, and what it refuses.
 import server/scenarios { CommandResult, read_file, run_command, write_file }
 import ../main { with_tool }
-import ./helpers { frames_in, log, log_text, trouble }
+import ./helpers { frames_in, hex_log, log, log_text, note, note_hex, note_text, trouble }
 
 test "encode writes a stream, and says where the next one should start" with scenarios {
   with_tool(() => {
@@ -38,5 +38,25 @@ test "encode refuses what it can't send" with scenarios {
 
     expect read_file("a") is none
     expect read_file("log.txt") == log_text
+  })
+}
+
+test "a stream may end with the last seed, but not go past it" with scenarios {
+  command = "encode note.txt --block-size 4 --announce-every 2 --first-seed 4294967293 --format hex"
+  with_tool(() => {
+    write_file("note.txt", note_text)
+    expect run_command("{command} -o - -n 3") == CommandResult {
+      stdout: hex_log([
+        note_hex[0],
+        "1ACFFC1D4DB61D541527203600FFFFFFFD0004170F491B88706D0D",
+        "1ACFFC1D4DB61D541527203600FFFFFFFE00046F20667202701FAF",
+        note_hex[0],
+        "1ACFFC1D4DB61D541527203600FFFFFFFF000468656C6C4F61B660",
+      ]),
+      stderr: "{note.version} note.txt: 3 mixtures of 5 blocks; the next seed is 4294967296\n",
+    }
+
+    expect run_command("{command} -o - -n 4")
+      == trouble("--first-seed and --frames go past the last seed, 4294967295")
   })
 }

@@ -21,6 +21,14 @@ pub fn Sample.solved_line(self, into: Str = "d") -> Text {
   "{@version} {@name}: solved, in {@solved_path(into)}\n"
 }
 
+pub fn Sample.blocked_line(self) -> Text {
+  "{@version} {@name}: solved, but a different file is in the way at {@solved_path()}\n"
+}
+
+pub fn Sample.held_up_line(self) -> Text {
+  "{@version} {@name}: a frame passed its checksum but is wrong, more needed to find it\n"
+}
+
 pub fn Sample.unannounced_line(self) -> Text {
   "{@version}: frames kept until an announcement is heard\n"
 }

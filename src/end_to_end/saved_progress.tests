@@ -8,7 +8,8 @@ import server/scenarios {
 }
 import ../main { with_collection_begun, with_tool }
 import ./helpers {
-  bytes_of, early_progress, frames_in, log, log_text, partial_progress, record, solved_progress,
+  Sample, bytes_of, early_progress, frames_in, hex_log, log, log_text, note, note_hex,
+  partial_progress, record, solved_progress,
 }
 
 test "damaged progress is reported and kept" (position: u16, is_cut: Bool) with scenarios {
@@ -28,6 +29,35 @@ test "damaged progress is reported and kept" (position: u16, is_cut: Bool) with 
     expect outcome.stdout.lines() is [line] and line.contains("solved, in")
     expect run_command("collect --into d").stderr == log.damage_message()
     expect read_file_bytes(log.progress_path()) == saved
+  })
+}
+
+test "damaged progress doesn't hold up a later version, but may hide a wanted one" with scenarios {
+  panel = Sample { version: "d01c00bb54a57509", name: "log.txt", block_count: 3 }
+  panel_hex: List<Text> = [
+    "1ACFFC1D41D01C00BB54A5750900000000002D0000000A00048381A4C2F3512BD409DF"
+      + "D935D5C581ED4FC820E8198965FF95D252D963FD18FC6C6F672E7478749D469654",
+    "1ACFFC1D4DD01C00BB54A57509000000000004684B060A14B7BB79",
+    "1ACFFC1D4DD01C00BB54A5750900000001000470616E65629E91ED",
+    "1ACFFC1D4DD01C00BB54A57509000000030004046B6E651CCB32D9",
+  ]
+
+  with_tool(() => {
+    write_file("pass", hex_log(note_hex + panel_hex))
+    write_file(note.progress_path(), "not progress\n")
+    expect run_command("collect --into d pass") == CommandResult {
+      exit_code: 2,
+      stdout: panel.solved_line(),
+      stderr: "pass: 10 valid frames in hex, 0 lines skipped\n" + note.damage_message(),
+    }
+
+    expect run_command("collect --into d --only note.txt") == CommandResult {
+      exit_code: 2,
+      stdout: "nothing was found for note.txt\n",
+      stderr: note.damage_message(),
+    }
+
+    expect read_file(note.progress_path()) == "not progress\n"
   })
 }
 

@@ -3,7 +3,8 @@ import server/scenarios { CommandResult, read_file, read_file_bytes, run_command
 import ../frame { Frame }
 import ../main { with_tool }
 import ./helpers {
-  bytes_of, frames_in, held_up_progress, log, log_text, record, solved_progress, stream_of,
+  bytes_of, frames_in, held_up_progress, hex_log, log, log_text, note, note_hex, note_text, record,
+  solved_progress, stream_of,
 }
 
 fn flip_a_bit(edit sent: Frame, byte: Size) {
@@ -26,8 +27,7 @@ test "a wrong frame with a right checksum holds the file up until more are heard
     }
 
     expect outcome.exit_code == 1
-    expect outcome.stdout
-      == "{log.version} log.txt: a frame passed its checksum but is wrong, more needed to find it\n"
+    expect outcome.stdout == log.held_up_line()
     expect read_file(log.solved_path()) is none
 
     rest = stream_of(frames[heard..])
@@ -77,5 +77,28 @@ test "progress that an earlier release couldn't solve needs no new frames" with 
     expect run_command("collect --into d {each("", "announcement")}").stdout == log.solved_line()
     expect read_file(log.solved_path()) == log_text
     expect bytes_of(log.progress_path()) == solved_progress
+  })
+}
+
+test "a pass of new seeds gets past a wrong frame that filled the count" with scenarios {
+  var faulty = copy note_hex
+  faulty[2] = "1ACFFC1D4DB61D54152720360000000001000469656C6C4DDF4D38"
+  later: List<Text> = [
+    "1ACFFC1D4DB61D5415272036000000006400046F6D206F7AEC71AD",
+    "1ACFFC1D4DB61D54152720360000000065000462282A7158403806",
+    "1ACFFC1D4DB61D5415272036000000006600041D0F491B84417216",
+    "1ACFFC1D4DB61D5415272036000000006700040A0000004F7A6C19",
+    "1ACFFC1D4DB61D5415272036000000006800040A4D461D04558639",
+  ]
+
+  with_tool(() => {
+    write_file("faulty", hex_log(faulty))
+    write_file("later", hex_log(later))
+    first = run_command("collect --into d faulty")
+    expect (first.exit_code, first.stdout) == (1, note.held_up_line())
+
+    second = run_command("collect --into d later")
+    expect (second.exit_code, second.stdout) == (0, note.solved_line())
+    expect read_file(note.solved_path()) == note_text
   })
 }
