@@ -1,4 +1,4 @@
-// Recordings that are read as they're heard. test/ tries these with real signals and pipes.
+// Recordings that are read as they're heard. test/live_passes.py tries real signals and pipes.
 import unix
 import server/scenarios {
   CommandResult, main_host, read_file, read_file_bytes, run_command, start_command, write_file,

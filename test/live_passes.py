@@ -1,5 +1,6 @@
 #!/usr/bin/env python3
-# Ends live passes of the built program with real signals, pipes, connections and terminals.
+# Gives the built program live passes over real pipes, connections and terminals. Each ends, fails
+# or is stopped by a signal, and has to be kept, even if its run has to wait for another.
 import fcntl
 import itertools
 import os
@@ -62,11 +63,58 @@ def expect_first_pass_kept(process, folder, exit_code=1):
     assert run("collect", "--into", folder).stdout == FIRST_REPORT, folder
 
 
-def check_open_pipe(folder, stop, ignored=None):
-    process = start(folder, ignored=ignored)
-    feed(process, pass1)
-    process.send_signal(stop)
-    expect_first_pass_kept(process, folder)
+def open_channel(kind):
+    """Returns the descriptors that a receiver writes to, and that the program reads."""
+    if kind == "pipe":
+        return os.pipe()[::-1]
+    if kind == "fifo":
+        source = os.open("first", os.O_RDONLY | os.O_NONBLOCK)
+        return os.open("first", os.O_WRONLY), source
+    if kind == "line":
+        receiver, line = pty.openpty()
+        tty.setraw(line)
+        return receiver, line
+    with socket.create_server(("127.0.0.1", 0)) as server:
+        sender, source = socket.create_connection(server.getsockname()), server.accept()[0]
+    if kind == "reset":  # Closing this connection resets it.
+        sender.setsockopt(socket.SOL_SOCKET, socket.SO_LINGER, struct.pack("ii", 1, 0))
+    return sender.detach(), source.detach()
+
+
+def files_in(folder):
+    paths = Path(folder).rglob("*")
+    return {path.relative_to(folder): path.read_bytes() for path in paths if path.is_file()}
+
+
+def check_live_pass(folder, heard, channel, stop, later, ignored=None):
+    """However a pass ends, it counts just as it would from an ordinary file."""
+    case = (folder, channel, stop, later)
+    kind, name = channel
+    receiver, source = open_channel(kind)
+    os.write(receiver, heard)
+    wait_for_unread(source, len(heard))
+    recording = name or (os.ttyname(source) if kind == "line" else "first")
+    process = start(folder, [recording, *later], ignored, stdin=source if name else DEVNULL)
+    wait_for_unread(source, 0)
+    if stop:
+        process.send_signal(stop)
+        process.wait(60)
+    os.close(receiver)
+    report, errors = process.communicate(timeout=60)
+    os.close(source)
+
+    Path("heard").write_bytes(heard)
+    readable = [each for each in later if each == "more" or each == "/dev/null" and not stop]
+    troubled = [each for each in later if each not in readable]
+    if not stop and kind in ["line", "reset"]:
+        troubled.insert(0, "standard input" if name == "-" else recording)
+    plain = run("collect", "--into", f"plain-{folder}", "heard", *readable)
+    assert process.returncode == (2 if troubled else 1), (case, process.returncode)
+    assert report == plain.stdout, (case, report)
+    assert files_in(folder) == files_in(f"plain-{folder}"), case
+    assert re.findall('satpass: "(.*)": ', errors.decode()) == troubled, (case, errors)
+    if heard == pass1:
+        assert report == run("collect", "--into", folder).stdout == FIRST_REPORT, (case, report)
 
 
 def check_cut_short(folder, format, stop):
@@ -116,8 +164,7 @@ def check_reader_ends_too(folder):
 
 def check_hang_up(folder):
     """A line that hangs up fails the read, as well as sending SIGHUP."""
-    receiver, line = pty.openpty()
-    tty.setraw(line)
+    receiver, line = open_channel("line")
     os.write(receiver, pass1[:1000])
     wait_for_unread(line, 1000)
     process = start(folder, stdin=line)
@@ -131,95 +178,6 @@ def check_hang_up(folder):
     process.send_signal(SIGCONT)
     assert process.wait(60) == 1, (folder, process.returncode)
     assert b" 3 of 103 " in run("collect", "--into", folder).stdout
-
-
-def connection():
-    with socket.create_server(("127.0.0.1", 0)) as server:
-        return socket.create_connection(server.getsockname()), server.accept()[0]
-
-
-def reset_on_close(sender):
-    sender.setsockopt(socket.SOL_SOCKET, socket.SO_LINGER, struct.pack("ii", 1, 0))
-
-
-def check_reset(folder):
-    sender, source = connection()
-    sender.sendall(pass1)
-    wait_for_unread(source, len(pass1))
-    process = start(folder, stdin=source)
-    wait_for_unread(source, 0)
-    reset_on_close(sender)
-    sender.close()
-    expect_first_pass_kept(process, folder, exit_code=2)
-    assert b'satpass: "standard input": ' in process.stderr.read()
-
-
-def check_named_pipe(folder):
-    process = start(folder, ["second"])
-    with open("second", "wb", buffering=0) as pipe:
-        pipe.write(pass1)
-        wait_for_unread(pipe, 0)
-        process.send_signal(SIGINT)
-        expect_first_pass_kept(process, folder)
-
-
-def check_second_receiver(folder):
-    process = start(folder, ["-", "second"])
-    feed(process, pass1)
-    process.send_signal(SIGINT)
-    expect_first_pass_kept(process, folder, exit_code=2)
-    assert b'satpass: "second": ' in process.stderr.read()
-
-
-def open_link(kind):
-    """Returns the descriptors that a receiver writes to, and that the program reads."""
-    if kind == "pipe":
-        return os.pipe()[::-1]
-    if kind == "fifo":
-        source = os.open("first", os.O_RDONLY | os.O_NONBLOCK)
-        return os.open("first", os.O_WRONLY), source
-    if kind == "line":
-        receiver, line = pty.openpty()
-        tty.setraw(line)
-        return receiver, line
-    sender, source = connection()
-    if kind == "reset":
-        reset_on_close(sender)
-    return sender.detach(), source.detach()
-
-
-def files_in(folder):
-    paths = Path(folder).rglob("*")
-    return {path.relative_to(folder): path.read_bytes() for path in paths if path.is_file()}
-
-
-def check_live_pass(folder, kind, name, stop, later):
-    """However a pass ends, it counts just as it would from an ordinary file."""
-    case = (kind, name, stop, later)
-    heard = pass1[: random.Random(folder).randrange(1, 4000)]  # A terminal holds only 4,095 bytes.
-    receiver, source = open_link(kind)
-    os.write(receiver, heard)
-    wait_for_unread(source, len(heard))
-    recording = name or (os.ttyname(source) if kind == "line" else "first")
-    process = start(folder, [recording, *later], stdin=source if name else DEVNULL)
-    wait_for_unread(source, 0)
-    if stop:
-        process.send_signal(stop)
-        process.wait(60)
-    os.close(receiver)
-    report, errors = process.communicate(timeout=60)
-    os.close(source)
-
-    Path("heard").write_bytes(heard)
-    readable = [each for each in later if each == "more" or each == "/dev/null" and not stop]
-    troubled = [each for each in later if each not in readable]
-    if not stop and kind in ["line", "reset"]:
-        troubled.insert(0, "standard input" if name == "-" else recording)
-    plain = run("collect", "--into", f"plain-{folder}", "heard", *readable)
-    assert process.returncode == (2 if troubled else 1), (case, process.returncode)
-    assert report == plain.stdout, (case, report)
-    assert files_in(folder) == files_in(f"plain-{folder}"), case
-    assert re.findall('satpass: "(.*)": ', errors.decode()) == troubled, (case, errors)
 
 
 def start_stuck(folder, recordings):
@@ -303,22 +261,36 @@ Path("empty").touch()
 os.mkfifo("first")
 os.mkfifo("second")
 
-# With no name, a link is given by its own path. A connection has none, even as /dev/stdin.
-links = [
+# A channel is a kind and the name that the program is given for it. With none, that's its own path.
+# A connection has no path, even as /dev/stdin.
+channels = [
     *itertools.product(["pipe", "line", "connection", "reset"], ["-"]),
     *itertools.product(["pipe", "line"], ["/dev/stdin"]),
     *itertools.product(["fifo", "line"], [None]),
 ]
 sequels = [[], ["missing", "more", "folder"], ["/dev/null", "more"]]
-cases = [
-    *itertools.product(links, [None, *STOP_SIGNALS], sequels),
-    *itertools.product(links, STOP_SIGNALS, [["more", "second", "/dev/zero"]]),
+
+# Each row has a channel, the signal that stops it, if any, and the recordings that come after it.
+cut_passes = [
+    *itertools.product(channels, [None, *STOP_SIGNALS], sequels),
+    *itertools.product(channels, STOP_SIGNALS, [["more", "second", "/dev/zero"]]),
     *itertools.product([("fifo", None)], STOP_SIGNALS, [["-", "first"]]),
 ]
-for number, (link, stop, later) in enumerate(cases):
-    check_live_pass(f"live{number}", *link, stop, later)
+whole_passes = [
+    *itertools.product([("pipe", "-"), ("fifo", None)], STOP_SIGNALS, [[], ["second"]]),
+    (("reset", "-"), None, []),
+]
+for number, row in enumerate(cut_passes):
+    folder = f"live{number}"
+    size = random.Random(folder).randrange(1, 4000)  # A terminal holds only 4,095 bytes.
+    check_live_pass(folder, pass1[:size], *row)
+for number, row in enumerate(whole_passes):
+    check_live_pass(f"whole{number}", pass1, *row)
+
+# A script's `&` starts a program with SIGINT ignored.
+check_live_pass("background", pass1, ("pipe", "-"), SIGINT, [], ignored=SIGINT)
+
 for stop in STOP_SIGNALS:
-    check_open_pipe(f"open-{stop.name}", stop)
     check_cut_short(f"kiss-{stop.name}", "kiss", stop)
     check_cut_short(f"hex-{stop.name}", "hex", stop)
     check_late_signal(f"late-{stop.name}", stop)
@@ -328,12 +300,8 @@ for stop in STOP_SIGNALS:
 for number in range(20):
     check_feeder_ends_too(f"feeder{number}", ["-"], 1)
     check_feeder_ends_too(f"feeders{number}", ["-", "second"], 2)
-check_open_pipe("background", SIGINT, ignored=SIGINT)  # A script's `&` starts it like this.
 check_reader_ends_too("reader")
 check_hang_up("hang-up")
-check_reset("reset")
-check_named_pipe("named")
-check_second_receiver("two-receivers")
 check_slow_finish("slow")
 check_second_ctrl_c("twice")
 check_long_wait("waiting")
