@@ -9,12 +9,8 @@ import ./encoder { Encoder, Interval, Schedule, seed_count }
 import ./formats { Format, read_recording }
 import ./frame { Frame }
 import ./live_pass { Capture, LivePass, is_live, with_live_pass }
+import ./report { Outcome, Report, exit_done }
 import ./transfer { SolvedFile, Transfer, VersionClash }
-
-// A run exits with the highest code that applies to any version.
-const exit_done: u8 = 0
-const exit_unsolved: u8 = 1
-const exit_trouble: u8 = 2
 
 // Encodes a file as a stream of frames, and rebuilds it from whichever of them are heard.
 type Command =
@@ -50,9 +46,6 @@ CollectOptions is cli.Cli {
 
 // The frames in a run's recordings.
 type Heard = Map<Version, List<Frame>>
-
-// How one version stands.
-data Report { line: Text, exit_code: u8 }
 
 fn name_to_announce(file: Path) -> Name? { Name.of(try (try file.name()).bytes.utf8()) }
 
@@ -121,38 +114,17 @@ spec fn is_listed(heard: Heard, found: Frame) -> Bool {
 }
 
 // Writes out the file if it's solved, and says how it stands.
-fn conclude(folder: Path, progress: Transfer) -> Report {
-  version = progress.version.hex()
+fn conclude(folder: Path, progress: Transfer) -> Outcome {
   match progress.stage {
-    :unannounced(_) => Report {
-      line: "{version}: frames kept until an announcement is heard",
-      exit_code: exit_unsolved,
-    }
-    :solving(attempt) => {
-      solver = attempt.solver
-      standing = if solver.needed() > 0 {
-        "{solver.rank()} of {solver.block_count} independent frames, {solver.needed()} more needed"
-      } else {
-        "a frame passed its checksum but is wrong, more needed to find it"
-      }
-
-      Report { line: "{version} {attempt.description.name}: {standing}", exit_code: exit_unsolved }
-    }
-    :solved(file) => match collection.deliver(folder, file) {
-      :in_place(path) => Report {
-        line: "{version} {file.description.name}: solved, in {path}",
-        exit_code: exit_done,
-      }
-      :blocked(path) => Report {
-        line: "{version} {file.description.name}: solved, but a different file is in the way at {path}",
-        exit_code: exit_trouble,
-      }
-    }
+    :unannounced(_) => :unannounced
+    :solving(attempt) =>
+      :solving(attempt.description.name, attempt.solver.rank(), attempt.solver.block_count)
+    :solved(file) => :solved(file.description.name, collection.deliver(folder, file))
   }
 }
 
 // Saves what was heard of one version, and says how it stands if it's wanted.
-fn collect_version(folder: Path, version: Version, heard: Heard, only: Name?) -> Report? {
+fn collect_version(folder: Path, version: Version, heard: Heard, only: Name?) -> Outcome? {
   // A run that hears a file's announcement reports on no other file of that version.
   claim before conclude(_, reported) {
     if heard.get(version) is some(frames) {
@@ -162,11 +134,7 @@ fn collect_version(folder: Path, version: Version, heard: Heard, only: Name?) ->
 
   progress = match heard.get(version) {
     some(frames) => collection.add(folder, version, frames, only) catch VersionClash {} {
-      return Report {
-        line: "{version.hex()}: two different files share this version; "
-          + "collect them into separate folders",
-        exit_code: exit_trouble,
-      }
+      return :clash
     }
     none => collection.revisit(folder, version, only)
   }
@@ -206,7 +174,7 @@ fn collect(recordings: [cli.FileOrDash], format: Format?, folder: Path, only: Na
   claim before LivePass.read(_, _) { io.make_folders(folder) returned _ }
 
   // Every frame that's found is listed under its own version.
-  claim before save_and_report(_, listed, _, _) {
+  claim before save_and_report(_, listed, _, _, _) {
     every read_recording returned reading {
       every found in reading.frames { is_listed(listed, found) }
     }
@@ -217,7 +185,7 @@ fn collect(recordings: [cli.FileOrDash], format: Format?, folder: Path, only: Na
     if is_live(recording.path()) {
       return with_live_pass((edit pass) => {
         collect_live(edit pass, recordings[at..], format, edit heard, folder, only) catch e {
-          io.report(exit_trouble, "satpass: {e}")
+          report.trouble(e)
         }
       })
     }
@@ -226,7 +194,7 @@ fn collect(recordings: [cli.FileOrDash], format: Format?, folder: Path, only: Na
   }
 
   versions = if recordings.is_empty() { collection.versions(folder) } else { heard.keys() }
-  save_and_report(versions, heard, folder, only)
+  save_and_report(versions, heard, folder, only, has_failed_read: false)
 }
 
 // Finishes a run that has come to a live recording, which is the first of these.
@@ -244,13 +212,13 @@ fn collect_live(
   }
 
   // What's saved has the frames that were found here, and those that were heard earlier.
-  claim before save_and_report(_, listed, _, _) {
+  claim before save_and_report(_, listed, _, _, _) {
     every read_recording returned reading {
       every found in reading.frames { is_listed(listed, found) }
     }
   }
 
-  claim before save_and_report(_, listed, _, _) {
+  claim before save_and_report(_, listed, _, _, _) {
     every earlier: Frame {
       if is_listed(old heard, earlier) { is_listed(listed, earlier) }
     }
@@ -258,18 +226,19 @@ fn collect_live(
 
   io.make_folders(folder)
 
-  var exit_code = exit_done
+  var has_failed_read = false
   for recording in recordings {
     {
       capture = read_during(edit pass, recording)
       take_in(edit heard, recording.text(), capture.contents, format)
       if capture.failure is some(failure) { fail failure }
     } catch e {
-      exit_code = io.report(exit_trouble, "satpass: {e}")
+      report.trouble(e)
+      has_failed_read = true
     }
   }
 
-  max(exit_code, save_and_report(heard.keys(), heard, folder, only))
+  save_and_report(heard.keys(), heard, folder, only, has_failed_read)
 }
 
 // Reads a recording of either kind. No signal stops an ordinary file.
@@ -283,8 +252,14 @@ fn read_during(edit pass: LivePass, recording: cli.FileOrDash) -> Capture {
   pass.read(path) else fail error.other("\"{name}\": not read, since a signal came first")
 }
 
-fn save_and_report(versions: [Version], heard: Heard, folder: Path, only: Name?) -> u8 {
-  var lines = List<Text>(), exit_code = exit_done, not_found_code = exit_unsolved
+fn save_and_report(
+  versions: [Version],
+  heard: Heard,
+  folder: Path,
+  only: Name?,
+  has_failed_read: Bool,
+) -> u8 {
+  var summary = Report { only, has_failed_read }
   for version in versions {
     interest = collection.interest(folder, version, heard.get(version) else [], only)
     if interest is :unwanted { continue }
@@ -292,30 +267,16 @@ fn save_and_report(versions: [Version], heard: Heard, folder: Path, only: Name?)
     // Trouble with one version doesn't hold up the others.
     outcome = collect_version(folder, version, heard, only) catch e {
       if e is PassedOver(_) { continue }
-
-      // A version with no known name matters only if the wanted one isn't found elsewhere.
-      code = io.report(exit_trouble, "satpass: {e}")
-      if interest is :wanted { exit_code = code } else { not_found_code = code }
-      continue
+      report.trouble(e)
+      Outcome.failed(interest)
     }
 
-    report = outcome else continue
-    lines.push(report.line)
-    exit_code = max(exit_code, report.exit_code)
-  }
-
-  if lines.is_empty() and exit_code == exit_done {
-    lines.push(match only {
-      some(name) => "nothing was found for {name}"
-      none => "no valid frames were found"
-    })
-
-    exit_code = not_found_code
+    summary.outcomes.push((version, outcome else continue))
   }
 
   // Printing comes last, since a closed pipe ends the program.
-  io.with_stdout(add => for line in lines { add("{line}\n") })
-  exit_code
+  summary.print()
+  summary.exit_code()
 }
 
 fn run(command: Command) -> u8 {
@@ -328,5 +289,5 @@ fn run(command: Command) -> u8 {
 
 fn main() -> u8 {
   command = cli.read<Command>("satpass", reject_repeats: true) catch e { return cli.report(e) }
-  run(command) catch e { io.report(exit_trouble, "satpass: {e}") }
+  run(command) catch e { report.trouble(e) }
 }
