@@ -6,7 +6,8 @@ import io
 import system { components_of }
 import ./description { Name, Version }
 import ./frame { Frame }
-import ./transfer { Interest, SolvedFile, Transfer }
+import ./interest { admit, is_another_file }
+import ./transfer { SolvedFile, Transfer }
 
 const progress_suffix = ".progress"
 
@@ -24,9 +25,6 @@ DamagedProgress is Shown {
   }
 }
 
-// The version has another name than the only one that's wanted, so it was left alone.
-pub data PassedOver {}
-
 // Where a solved file belongs, and whether something else was already there.
 pub type Delivery = in_place(Path) | blocked(Path)
 
@@ -42,35 +40,31 @@ pub fn versions(folder: Path) -> List<Version> {
   io.list_names(folder).filter_map(name => Version.from_hex(try name.strip_suffix(progress_suffix)))
 }
 
-// Tells whether a version is wanted, without waiting for a run that's adding to it. Such a run may
-// announce it meanwhile, so `revisit` and `add` look again.
-pub fn interest(folder: Path, version: Version, frames: [Frame], only: Name?) -> Interest {
-  if only is none { return :wanted }
-
-  // Progress that can't be read gives no name. `revisit` and `add` say what's wrong with it.
-  saved = load(folder, version) catch _ { Transfer.new(version) }
-  saved.interest(frames, only)
+// Looks at a version's progress without waiting for a run that's adding to it. Progress that can't
+// be read counts as new here, since `revisit` and `add` say what's wrong with it.
+pub fn peek(folder: Path, version: Version) -> Transfer {
+  load(folder, version) catch _ { Transfer.new(version) }
 }
 
 // Returns a version's progress, with no new frames. An earlier release may have kept mixtures that
 // only this one can solve the file from. Nothing is written unless that's so.
 pub fn revisit(folder: Path, version: Version, only: Name?) -> Transfer {
-  claim if succeeds { result.interest([], only) is not :unwanted }
+  claim if succeeds { not is_another_file(result, [], only) }
 
   progress = load(folder, version)
-  if progress.interest([], only) is :unwanted { fail PassedOver {} }
+  admit(progress, [], only)
   if progress.can_solve_from_stretch() { add(folder, version, [], only) } else { progress }
 }
 
 fn load(folder: Path, version: Version) -> Transfer {
   path = progress_path(folder, version)
-  decode(io.read(path), version) else fail DamagedProgress { path: path.display() }
+  read_progress(io.read(path), version, path)
 }
 
 // Adds frames to a version's saved progress. Other runs that add to it wait their turn.
 pub fn add(folder: Path, version: Version, frames: [Frame], only: Name?) -> Transfer {
   claim if succeeds { result.version == version and result.agrees_with(frames) }
-  claim if succeeds { result.interest([], only) is not :unwanted }
+  claim if succeeds { not is_another_file(result, [], only) }
 
   // Frames that clash among themselves are refused before even the folder is made.
   Transfer.new(version).check_announcements(frames)
@@ -95,19 +89,20 @@ fn add_within(
   only: Name?,
 ) -> Transfer {
   claim if succeeds { result.version == version and result.agrees_with(frames) }
-  claim if succeeds { result.interest([], only) is not :unwanted }
+  claim if succeeds { not is_another_file(result, [], only) }
 
   var latest = Transfer.new(version)
   path = progress_path(folder, version)
   io.update(path, wait: wait, saved => {
     latest = match saved {
       none => Transfer.new(version)
-      some(progress) => decode(progress, version) else fail DamagedProgress { path: path.display() }
+      some(progress) => read_progress(progress, version, path)
     }
 
-    if latest.interest(frames, only) is :unwanted { fail PassedOver {} }
+    // Another run may have announced it since the caller looked.
+    admit(latest, frames, only)
     latest.hear(frames)
-    encode(latest)
+    to_saved(latest)
   })
 
   latest
@@ -144,16 +139,20 @@ fn entry(folder: Path, name: Str) -> Path {
 }
 
 // The checksum matters because one flipped bit in a saved equation would spoil the whole solution.
-fn encode(progress: Transfer) -> List<u8> {
+fn to_saved(progress: Transfer) -> List<u8> {
   var saved = bytes.encode(progress)
   saved.put_be32(crc.crc32(0, saved))
   saved
 }
 
-fn decode(saved: [u8], version: Version) -> Transfer? {
+fn from_saved(saved: [u8], version: Version) -> Transfer? {
   body = try saved.slice(0, saved.size - 4)
   if saved.be32(body.size) != crc.crc32(0, body) { return none }
 
   progress = try bytes.try_decode<Transfer>(body)
   if progress.version == version { progress } else { none }
+}
+
+fn read_progress(saved: [u8], version: Version, path: Path) -> Transfer {
+  from_saved(saved, version) else fail DamagedProgress { path: path.display() }
 }

@@ -11,7 +11,7 @@ type PayloadSize = Int where 1 <= it <= 3
 test "saving between passes changes nothing" (block_count: BlockCount, passes: List<Heard>) {
   encoder = Encoder.new("log", List.filled_by(2 * block_count, at => u8(at)), 2)
   version = encoder.description.version()
-  var in_memory = Transfer.new(version), saved = encode(in_memory)
+  var in_memory = Transfer.new(version), saved = to_saved(in_memory)
   for pass in passes {
     frames: List<Frame> = match pass {
       :announcement => [:announcement(encoder.description)]
@@ -21,11 +21,11 @@ test "saving between passes changes nothing" (block_count: BlockCount, passes: L
       :wrong(seed, size) => [:mixture(version, Mixture { seed, payload: List.filled(size, seed) })]
     }
 
-    var loaded = decode(saved, version) else panic("the progress reads back")
+    var loaded = from_saved(saved, version) else panic("the progress reads back")
     loaded.hear(frames)
-    saved = encode(loaded)
+    saved = to_saved(loaded)
     in_memory.hear(frames)
-    expect decode(saved, version) == in_memory
+    expect from_saved(saved, version) == in_memory
   }
 }
 
@@ -66,7 +66,7 @@ fn expect_solved(mixtures: [Mixture], announced_after: Size) {
   var progress = Transfer.new(version)
   for heard in frames {
     progress.hear([heard])
-    progress = decode(encode(progress), version) else panic("the progress reads back")
+    progress = from_saved(to_saved(progress), version) else panic("the progress reads back")
   }
 
   expect progress.stage is :solved(file) and file.contents == "orbit 1".bytes
@@ -95,13 +95,13 @@ const sample: [u8] = embed "golden/solving.progress"
 
 test "no flipped bit or lost ending passes for progress" {
   version = Version(0xc210_e894_4674_e174)
-  expect decode(sample, version) is not none
+  expect from_saved(sample, version) is not none
   for at in 0..sample.size {
-    expect decode(sample[..at], version) is none
+    expect from_saved(sample[..at], version) is none
     for bit in 0..8 {
       var damaged = copy sample
       damaged[at] ^= u8(1) << bit
-      expect decode(damaged, version) is none
+      expect from_saved(damaged, version) is none
     }
   }
 }

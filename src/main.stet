@@ -3,11 +3,12 @@ import cli
 import error
 import io
 import system
-import ./collection { PassedOver, is_below }
+import ./collection { is_below }
 import ./description { BlockSize, Name, TooManyBlocks, Version, max_block_size }
 import ./encoder { Encoder, Interval, Schedule, seed_count }
 import ./formats { Format, read_recording }
 import ./frame { Frame }
+import ./interest { Interest, LeftOut, admit, is_another_file }
 import ./live_pass { Capture, LivePass, is_live, with_live_pass }
 import ./report { Outcome, Report, exit_done }
 import ./transfer { SolvedFile, Transfer, VersionClash }
@@ -123,8 +124,9 @@ fn conclude(folder: Path, progress: Transfer) -> Outcome {
   }
 }
 
-// Saves what was heard of one version, and says how it stands if it's wanted.
-fn collect_version(folder: Path, version: Version, heard: Heard, only: Name?) -> Outcome? {
+// Saves what was heard of one version, and says how it stands. It fails only with LeftOut, so that
+// trouble with one version doesn't hold up the others.
+fn collect_version(folder: Path, version: Version, heard: Heard, only: Name?) -> Outcome {
   // A run that hears a file's announcement reports on no other file of that version.
   claim before conclude(_, reported) {
     if heard.get(version) is some(frames) {
@@ -132,15 +134,32 @@ fn collect_version(folder: Path, version: Version, heard: Heard, only: Name?) ->
     }
   }
 
-  progress = match heard.get(version) {
-    some(frames) => collection.add(folder, version, frames, only) catch VersionClash {} {
-      return :clash
-    }
-    none => collection.revisit(folder, version, only)
+  // This first look spares a run with --only from waiting for its turn with another file.
+  interest = if only is none {
+    Interest.wanted
+  } else {
+    admit(collection.peek(folder, version), heard.get(version) else [], only)
   }
 
-  if progress.interest([], only) is :undecided { return none }
-  conclude(folder, progress)
+  {
+    progress = match heard.get(version) {
+      some(frames) => collection.add(folder, version, frames, only)
+      none => collection.revisit(folder, version, only)
+    }
+
+    // Its frames are kept, since it may turn out to be the wanted file.
+    if admit(progress, [], only) is :undecided { fail LeftOut {} }
+    conclude(folder, progress)
+  } catch e {
+    match e {
+      LeftOut(_) => fail LeftOut {}
+      VersionClash(_) => :clash
+      else => {
+        report.trouble(e)
+        :failed(interest)
+      }
+    }
+  }
 }
 
 fn collect(recordings: [cli.FileOrDash], format: Format?, folder: Path, only: Name?) -> u8 {
@@ -165,10 +184,8 @@ fn collect(recordings: [cli.FileOrDash], format: Format?, folder: Path, only: Na
   }
 
   // A file with another name takes in no frames, and isn't solved.
-  claim before Transfer.hear(progress, frames) { progress.interest(frames, only) is not :unwanted }
-  claim before Transfer.can_solve_from_stretch(progress) {
-    progress.interest([], only) is not :unwanted
-  }
+  claim before Transfer.hear(progress, frames) { not is_another_file(progress, frames, only) }
+  claim before Transfer.can_solve_from_stretch(progress) { not is_another_file(progress, [], only) }
 
   // No live recording is read until there's a folder to save it in.
   claim before LivePass.read(_, _) { io.make_folders(folder) returned _ }
@@ -261,17 +278,8 @@ fn save_and_report(
 ) -> u8 {
   var summary = Report { only, has_failed_read }
   for version in versions {
-    interest = collection.interest(folder, version, heard.get(version) else [], only)
-    if interest is :unwanted { continue }
-
-    // Trouble with one version doesn't hold up the others.
-    outcome = collect_version(folder, version, heard, only) catch e {
-      if e is PassedOver(_) { continue }
-      report.trouble(e)
-      Outcome.failed(interest)
-    }
-
-    summary.outcomes.push((version, outcome else continue))
+    outcome = collect_version(folder, version, heard, only) catch LeftOut {} { continue }
+    summary.outcomes.push((version, outcome))
   }
 
   // Printing comes last, since a closed pipe ends the program.

@@ -2,7 +2,7 @@
 import io
 import ./collection { Delivery }
 import ./description { Name, Version }
-import ./transfer { Interest }
+import ./interest { Interest }
 
 pub const exit_done: u8 = 0
 const exit_unsolved: u8 = 1
@@ -39,7 +39,7 @@ pub fn Report.exit_code(self) -> u8 {
   codes = @outcomes.map(((_, outcome)) => match outcome {
     :solved(_, :in_place(_)) => exit_done
     :unannounced | :solving(_, _, _) => exit_unsolved
-    :solved(_, :blocked(_)) | :clash | :failed(:wanted | :unwanted) => exit_trouble
+    :solved(_, :blocked(_)) | :clash | :failed(:wanted) => exit_trouble
 
     // A version with no known name matters only if the wanted one isn't found elsewhere.
     :failed(:undecided) => if has_found_any { exit_done } else { exit_trouble }

@@ -2,7 +2,7 @@
 import bytes { Bytes }
 import sha256
 import ./cross_check
-import ./description { Description, Name, Version }
+import ./description { Description, Version }
 import ./equation { Block }
 import ./frame { Frame, Mixture }
 import ./solver { Solver }
@@ -36,9 +36,6 @@ pub type SolvedFile { pub readonly description: Description, pub readonly conten
 
 // Two different files have been announced under one version.
 pub data VersionClash {}
-
-// Whether a run wants a version. If it wants only one name, it takes an announcement to tell.
-pub type Interest = wanted | unwanted | undecided
 
 pub Transfer is Bytes { is_saved = true }
 pub Attempt is Bytes
@@ -198,7 +195,7 @@ pub spec fn Transfer.agrees_with(self, frames: [Frame]) -> Bool {
 }
 
 // Whether the file was announced under this version, earlier or in these frames.
-spec fn Transfer.is_told_of(self, file: Description, frames: [Frame]) -> Bool {
+pub spec fn Transfer.is_told_of(self, file: Description, frames: [Frame]) -> Bool {
   @stage.description() == file or any heard in frames {
     heard is :announcement(announced) and announced == file and announced.version() == @version
   }
@@ -212,7 +209,7 @@ spec fn Transfer.is_told_of_two_files(self, frames: [Frame]) -> Bool {
   }
 }
 
-fn Stage.description(self) -> Description? {
+pub fn Stage.description(self) -> Description? {
   match self {
     :unannounced(_) => none
     :solving(attempt) => attempt.description
@@ -225,33 +222,6 @@ pub fn Transfer.new(version: Version) -> Transfer {
   claim every sent: Original { result.stage.is_true_of(sent) }
 
   Transfer { version, stage: :unannounced(Set()) }
-}
-
-// Goes by this version's announcements, earlier or in these frames. If they clash, one with the
-// name is enough, so that the clash is reported.
-pub fn Transfer.interest(self, frames: [Frame], only: Name?) -> Interest {
-  claim (result is :wanted)
-    == (only is none or any file: Description { @is_told_of(file, frames) and only == file.name })
-
-  // Frames are never passed over for lack of an announcement.
-  claim (result is :undecided)
-    == (only is not none and every file: Description { not @is_told_of(file, frames) })
-
-  name = only else return :wanted
-  var interest = Interest.undecided
-  if @stage.description() is some(earlier) {
-    if earlier.name == name { return :wanted }
-    interest = :unwanted
-  }
-
-  for heard in frames {
-    if heard is :announcement(announced) and announced.version() == @version {
-      if announced.name == name { return :wanted }
-      interest = :unwanted
-    }
-  }
-
-  interest
 }
 
 // A version is only the start of a hash, so a sender can make two files that share one.
