@@ -34,13 +34,10 @@ pub fn is_live(path: Path?) -> Bool {
 // input, since a Ctrl-C that ends the receiver can close the pipe before it gets here.
 //
 // `finish` can't fail, because the runtime would then end the program by the signal after all.
-pub fn with_live_pass(finish: fn(edit LivePass) -> u8) -> u8 {
+pub fn with_live_pass(finish: fn(take LivePass) -> u8) -> u8 {
   // `until_signal` is only here to let a second Ctrl-C end the program.
   (exit_code, _) = sockets.until_signal([:int], forever, () => tasks.uncanceled(forever, () => {
-    sockets.receive_signals(stop_signals, signals => {
-      var pass = LivePass { signals }
-      finish(edit pass)
-    })
+    sockets.receive_signals(stop_signals, signals => finish(LivePass { signals }))
   }))
 
   exit_code
