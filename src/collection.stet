@@ -4,6 +4,7 @@ import bytes
 import crc
 import io
 import system { components_of }
+import ./clash
 import ./description { Name, Version }
 import ./frame { Frame }
 import ./interest { admit, is_another_file }
@@ -67,7 +68,7 @@ pub fn add(folder: Path, version: Version, frames: [Frame], only: Name?) -> Tran
   claim if succeeds { not is_another_file(result, [], only) }
 
   // Frames that clash among themselves are refused before even the folder is made.
-  Transfer.new(version).check_announcements(frames)
+  clash.check(version, none, frames)
   io.make_folders(folder)
   started = Clock.monotonic()
   add_within(quiet_wait, folder, version, frames, only) catch io.Error { reason: :busy, .. } {

@@ -1,6 +1,7 @@
 // One run of `collect`, which reads all its recordings, then saves each version, and then reports.
 import cli
 import io
+import ./clash { VersionClash }
 import ./collection { is_below }
 import ./description { Name, Version }
 import ./formats { Format, read_recording }
@@ -8,7 +9,7 @@ import ./intake { Heard, Intake, is_listed }
 import ./interest { Interest, LeftOut, admit, is_another_file }
 import ./live_pass { LivePass, with_live_pass }
 import ./report { Outcome, Report }
-import ./transfer { SolvedFile, Transfer, VersionClash }
+import ./transfer { SolvedFile, Transfer }
 
 pub fn collect(recordings: [cli.FileOrDash], format: Format?, folder: Path, only: Name?) -> u8 {
   // Nothing is made but the folder, and VERSION.progress, VERSION/ and VERSION/NAME in it. Only

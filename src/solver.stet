@@ -138,12 +138,10 @@ pub fn Solver.solve(self) -> List<Block>? {
     }
   }
 
-  proof rank_counts_pivots(self)
-  if @needed() > 0 {
-    proof unsolved_is_ambiguous(self)
-    return none
-  }
+  proof missing_rank_allows_two_files(self)
+  if @needed() > 0 { return none }
 
+  proof rank_counts_pivots(self)
   var blocks = List<Block>()
   for pivot in 0..@block_count {
     invariant every file: List<Block> {

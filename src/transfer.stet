@@ -1,6 +1,7 @@
 // All that has been heard of one version of a file, from its first frame until it's solved.
 import bytes { Bytes }
 import sha256
+import ./clash { has_two_files, is_announced }
 import ./cross_check
 import ./description { Description, Version }
 import ./equation { Block }
@@ -33,9 +34,6 @@ pub type Attempt {
 pub type SolvedFile { pub readonly description: Description, pub readonly contents: List<u8> }
   // Nothing is given out as solved unless it has the announced size and digest.
   claim @contents.size == @description.size and sha256.sha256(@contents) == @description.digest
-
-// Two different files have been announced under one version.
-pub data VersionClash {}
 
 pub Transfer is Bytes { is_saved = true }
 pub Attempt is Bytes
@@ -196,17 +194,7 @@ pub spec fn Transfer.agrees_with(self, frames: [Frame]) -> Bool {
 
 // Whether the file was announced under this version, earlier or in these frames.
 pub spec fn Transfer.is_told_of(self, file: Description, frames: [Frame]) -> Bool {
-  @stage.description() == file or any heard in frames {
-    heard is :announcement(announced) and announced == file and announced.version() == @version
-  }
-}
-
-spec fn Transfer.is_told_of_two_files(self, frames: [Frame]) -> Bool {
-  any one: Description {
-    any other: Description {
-      one != other and @is_told_of(one, frames) and @is_told_of(other, frames)
-    }
-  }
+  is_announced(file, @version, @stage.description(), frames)
 }
 
 pub fn Stage.description(self) -> Description? {
@@ -222,21 +210,6 @@ pub fn Transfer.new(version: Version) -> Transfer {
   claim every sent: Original { result.stage.is_true_of(sent) }
 
   Transfer { version, stage: :unannounced(Set()) }
-}
-
-// A version is only the start of a hash, so a sender can make two files that share one.
-pub fn Transfer.check_announcements(self, frames: [Frame]) {
-  claim fails == @is_told_of_two_files(frames)
-
-  var known = @stage.description()
-  for at, heard in frames {
-    invariant every file: Description { @is_told_of(file, frames[..at]) == (known == file) }
-
-    if heard is :announcement(announced) and announced.version() == @version {
-      if known is some(earlier) and earlier != announced { fail VersionClash {} }
-      known = announced
-    }
-  }
 }
 
 // Takes in the frames that belong to this version, and solves the file if they're enough.
@@ -256,7 +229,7 @@ pub fn Transfer.hear(edit self, frames: [Frame]) {
   }
 
   // The frames are refused just if they bring a second file's announcement, and none is then kept.
-  claim fails == (old self).is_told_of_two_files(frames)
+  claim fails == has_two_files(@version, (old @stage).description(), frames)
   claim if fails { identical(self, old self) }
 
   // No mixture that's of use is dropped, whether it comes before or after the announcement.
@@ -318,7 +291,7 @@ pub fn Transfer.hear(edit self, frames: [Frame]) {
   // A solved file stays as it is.
   claim if old @stage is :solved(_) { identical(self, old self) }
 
-  @check_announcements(frames)
+  clash.check(@version, @stage.description(), frames)
   for at, heard in frames {
     invariant if (old @stage).is_in_step() { @stage.is_in_step() }
     invariant if @stage.description() is some(file) { (old self).is_told_of(file, frames) }

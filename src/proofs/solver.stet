@@ -146,19 +146,6 @@ proof fn rank_counts_pivots(solver: Solver) {
   }
 }
 
-proof fn unsolved_is_ambiguous(solver: Solver) {
-  require any free in 0..solver.block_count { not solver.rows.has(free) }
-
-  claim any one: List<Block> {
-    any other: List<Block> { solver.allows(one) and solver.allows(other) and one != other }
-  }
-
-  if range_list(0, solver.block_count).first_where(index => not solver.rows.has(index))
-      is some(free) {
-    free_block_gives_two_files(solver, free)
-  }
-}
-
 // Two allowed files that agree up to a pivot agree in its block too.
 proof fn pivot_is_settled(solver: Solver, pivot: Int, one: [Block], other: [Block]) {
   require solver.rows.has(pivot), solver.allows(one), solver.allows(other)
@@ -214,7 +201,10 @@ pub proof fn missing_rank_allows_two_files(solver: Solver) {
   }
 
   rank_counts_pivots(solver)
-  if solver.needed() > 0 { unsolved_is_ambiguous(solver) }
+  if range_list(0, solver.block_count).first_where(index => not solver.rows.has(index))
+      is some(free) {
+    free_block_gives_two_files(solver, free)
+  }
 }
 
 proof fn fewer_files_keep_pivot(loose: Solver, strict: Solver, pivot: Int) {
