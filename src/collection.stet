@@ -8,7 +8,8 @@ import ./clash
 import ./description { Name, Version }
 import ./frame { Frame }
 import ./interest { admit, is_another_file }
-import ./transfer { SolvedFile, Transfer }
+import ./solved_file { SolvedFile }
+import ./transfer { Transfer }
 
 const progress_suffix = ".progress"
 

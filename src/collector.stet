@@ -9,7 +9,8 @@ import ./intake { Heard, Intake, is_listed }
 import ./interest { Interest, LeftOut, admit, is_another_file }
 import ./live_pass { LivePass, with_live_pass }
 import ./report { Outcome, Report }
-import ./transfer { SolvedFile, Transfer }
+import ./solved_file { SolvedFile }
+import ./transfer { Transfer }
 
 pub fn collect(recordings: [cli.FileOrDash], format: Format?, folder: Path, only: Name?) -> u8 {
   // Nothing is made but the folder, and VERSION.progress, VERSION/ and VERSION/NAME in it. Only

@@ -6,7 +6,7 @@ import ./equation { Block, Equation, byte_of, mix, mixed_byte, xor_into }
 
 part proofs/solver
 
-// This is room for a file's blocks together with the bits of one block, as cross_check needs.
+// This is room for a file's blocks together with the bits of one block, as a cross-check needs.
 pub type Dimension = Int where 0 <= it <= 1 << 20
 
 pub type Solver {

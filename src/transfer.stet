@@ -1,12 +1,12 @@
 // All that has been heard of one version of a file, from its first frame until it's solved.
 import bytes { Bytes }
-import sha256
 import ./clash { has_two_files, is_announced }
-import ./cross_check
 import ./description { Description, Version }
 import ./equation { Block }
 import ./frame { Frame, Mixture }
+import ./solved_file { Original, SolvedFile, verified_solution }
 import ./solver { Solver }
+import ./wrong_mixtures
 
 part proofs/transfer
 
@@ -31,13 +31,8 @@ pub type Attempt {
   claim @solver.block_count == @description.block_count()
   claim every mixture in @mixtures { mixture.payload.size == @description.block_size }
 
-pub type SolvedFile { pub readonly description: Description, pub readonly contents: List<u8> }
-  // Nothing is given out as solved unless it has the announced size and digest.
-  claim @contents.size == @description.size and sha256.sha256(@contents) == @description.digest
-
 pub Transfer is Bytes { is_saved = true }
 pub Attempt is Bytes
-pub SolvedFile is Bytes
 
 // Whether a file with these blocks would have given every mixture that's kept.
 spec fn Attempt.fits(self, blocks: [Block]) -> Bool {
@@ -85,10 +80,6 @@ spec fn is_among(frames: [Frame], version: Version, mixture: Mixture) -> Bool {
   }
 }
 
-// A file as its sender has it. Only claims use this.
-type Original { description: Description, contents: List<u8>, blocks: List<Block> }
-  claim @description.is_cut_into(@contents, @blocks)
-
 // Whether all that has been taken in is true of the file that was sent.
 spec fn Stage.is_true_of(self, sent: Original) -> Bool {
   @is_about(sent) and every mixture: Mixture {
@@ -116,41 +107,12 @@ spec fn Attempt.could_be_other_than(self, blocks: [Block]) -> Bool {
   any other: List<Block> { @fits(other) and other != blocks }
 }
 
-spec fn could_give(file: [Block], announced: Description, mixtures: [Mixture]) -> Bool {
-  announced.has_shape(file) and every mixture in mixtures { mixture.is_true_of(announced, file) }
-}
-
-// Whether the mixtures from `first` to `end` are all right, and no other file would have given
-// them.
-spec fn Attempt.has_enough_in(self, first: Int, end: Int, sent: Original) -> Bool {
-  @description == sent.description
-    and 0 <= first <= end <= @mixtures.size
-    and could_give(sent.blocks, @description, @mixtures.keys()[first..end])
-    and every other: List<Block> {
-      if could_give(other, @description, @mixtures.keys()[first..end]) { other == sent.blocks }
-    }
-}
-
-spec fn Attempt.has_enough_from(self, first: Int, sent: Original) -> Bool {
-  @has_enough_in(first, @mixtures.size, sent)
-}
-
 spec fn Attempt.ends_with_enough(self, sent: Original) -> Bool {
-  any first: Int { @has_enough_from(first, sent) }
-}
-
-// An unbroken stretch of the kept mixtures, cut into two parts. Only claims use this.
-type Stretch { first: Int, cut: Int, end: Int }
-
-spec fn Attempt.is_enough_twice(self, stretch: Stretch, sent: Original) -> Bool {
-  opaque
-
-  @has_enough_in(stretch.first, stretch.cut, sent)
-    and @has_enough_in(stretch.cut, stretch.end, sent)
+  wrong_mixtures.ends_with_enough(@description, @mixtures.keys(), sent)
 }
 
 spec fn Attempt.has_enough_twice(self, sent: Original) -> Bool {
-  any stretch: Stretch { @is_enough_twice(stretch, sent) }
+  wrong_mixtures.has_enough_twice(@description, @mixtures.keys(), sent)
 }
 
 // Whether the mixture could raise the count. A duplicate can't, and nor can one of the wrong size
@@ -349,7 +311,8 @@ pub fn Transfer.can_solve_from_stretch(self) -> Bool {
   }
 
   :solving(attempt) = @stage else return false
-  attempt.solver.needed() <= 0 and attempt.stretch_solution() is not none
+  attempt.solver.needed() <= 0
+    and wrong_mixtures.stretch_solution(attempt.description, attempt.mixtures.keys()) is not none
 }
 
 fn Stage.hear(edit self, heard: Frame) {
@@ -423,110 +386,7 @@ fn Attempt.solve(self) -> SolvedFile? {
 
   proof solver.missing_rank_allows_two_files(@solver)
   if @solver.needed() > 0 { return none }
-  if verified_solution(@description, @solver) is some(file) { return file }
 
-  // The blocks don't match the announced digest, so a mixture is wrong. Spare mixtures soon show
-  // which, but not if several errors cancel. Getting past those takes a stretch of right ones,
-  // either at the end or, if it's twice as long, anywhere.
-  if @latest_solution() is some(file) { return file }
-  trusted = cross_check.confirmed(@mixtures.keys(), @solver.block_count, @solver.block_size)
-  verified_solution(@description, Attempt.new(@description, trusted).solver)
-    else @stretch_solution()
-}
-
-// Solves the file from as few of the latest mixtures as it takes.
-fn Attempt.latest_solution(self) -> SolvedFile? {
-  claim if result is some(file) { file.description == @description }
-  claim every sent: Original {
-    if @ends_with_enough(sent) { result is not none }
-  }
-
-  kept = @mixtures.keys()
-  var latest = Attempt.new(@description, []), from = kept.size
-  while from > 0 and latest.solver.needed() > 0 {
-    invariant latest.description == @description and latest.is_in_step()
-    invariant every mixture: Mixture { latest.mixtures.has(mixture) == kept[from..].has(mixture) }
-    invariant every sent: Original {
-      every first: Int {
-        if @has_enough_from(first, sent) { first <= from }
-      }
-    }
-
-    prove every sent: Original { not @has_enough_from(from, sent) } by {
-      latest_mixtures_settle_the_file(self, latest, from, from, sent)
-    }
-
-    from -= 1
-    latest.add(kept[from])
-  }
-
-  prove every sent: Original {
-    every first: Int {
-      if @has_enough_from(first, sent) {
-        @description == sent.description
-          and latest.solver.needed() <= 0
-          and latest.solver.allows(sent.blocks)
-      }
-    }
-  } by {
-    latest_mixtures_settle_the_file(self, latest, from, first, sent)
-  }
-
-  verified_solution(@description, latest.solver)
-}
-
-// Cuts the mixtures into pieces, and tries each. A piece ends as soon as it settles every block or
-// contradicts itself. So if a stretch is enough twice over, the piece that runs into it ends within
-// its first part, and the next piece is all right.
-fn Attempt.stretch_solution(self) -> SolvedFile? {
-  claim if result is some(file) { file.description == @description }
-  claim every sent: Original {
-    if @solver.block_count > 0 and @has_enough_twice(sent) { result is not none }
-  }
-
-  kept = @mixtures.keys()
-  empty = Solver.new(@solver.block_count, @solver.block_size)
-  var piece = copy empty
-  spec var start = 0
-  for at, mixture in kept {
-    invariant piece.needed() > 0 or piece.block_count == 0
-    invariant @is_piece(piece, start, at)
-    invariant every sent: Original {
-      every stretch: Stretch {
-        if piece.block_count > 0 and @is_enough_twice(stretch, sent) { start <= stretch.cut }
-      }
-    }
-
-    proof pieces_stay_on_course(self, piece, start, at)
-    outcome = piece.add(mixture.equation(piece.block_count))
-    if verified_solution(@description, piece) is some(file) { return file }
-
-    is_contradicted = outcome is :redundant(leftover) and leftover.any(byte => byte != 0)
-    if is_contradicted or piece.needed() <= 0 {
-      piece = copy empty
-      spec start = at + 1
-    }
-  }
-
-  prove every sent: Original {
-    every stretch: Stretch {
-      piece.block_count == 0 or not @is_enough_twice(stretch, sent)
-    }
-  } by {
-    piece_is_on_course(self, piece, start, kept.size, stretch, sent)
-  }
-
-  none
-}
-
-fn verified_solution(announced: Description, equations: Solver) -> SolvedFile? {
-  claim if result is some(file) { file.description == announced }
-  claim every sent: Original {
-    if equations.needed() <= 0 and announced == sent.description and equations.allows(sent.blocks) {
-      result is some(file) and file.contents == sent.contents
-    }
-  }
-
-  contents = try announced.join(try equations.solve())
-  SolvedFile { description: announced, contents }
+  // If the blocks don't match the announced digest, a mixture is wrong.
+  verified_solution(@description, @solver) else wrong_mixtures.solve(@description, @mixtures.keys())
 }
