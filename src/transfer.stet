@@ -1,14 +1,10 @@
 // All that has been heard of one version of a file, from its first frame until it's solved.
 import bytes { Bytes }
+import ./attempt { Attempt }
 import ./clash { has_two_files, is_announced }
 import ./description { Description, Version }
-import ./equation { Block }
 import ./frame { Frame, Mixture }
-import ./solved_file { Original, SolvedFile, verified_solution }
-import ./solver { Solver }
-import ./wrong_mixtures
-
-part proofs/transfer
+import ./solved_file { Original, SolvedFile }
 
 pub type Transfer { pub readonly version: Version, pub readonly stage: Stage }
   claim if @stage is :solving(attempt) { attempt.description.version() == @version }
@@ -22,150 +18,7 @@ pub type Stage =
   | solving(Attempt)
   | solved(SolvedFile)
 
-pub type Attempt {
-  pub readonly description: Description,
-  mixtures: Set<Mixture>,  // in the order that they were first heard
-  pub readonly solver: Solver,
-}
-  claim @solver.block_size == @description.block_size
-  claim @solver.block_count == @description.block_count()
-  claim every mixture in @mixtures { mixture.payload.size == @description.block_size }
-
 pub Transfer is Bytes { is_saved = true }
-pub Attempt is Bytes
-
-// Whether a file with these blocks would have given every mixture that's kept.
-spec fn Attempt.fits(self, blocks: [Block]) -> Bool {
-  @description.has_shape(blocks)
-    and every mixture in @mixtures { mixture.is_true_of(@description, blocks) }
-}
-
-// The solver knows just what the kept mixtures say, unless those contradict each other. This isn't
-// a claim on the type, since loading saved progress would then have to solve it all again to test
-// it.
-spec fn Attempt.is_in_step(self) -> Bool {
-  every sent: List<Block> {
-    if @fits(sent) {
-      every file: List<Block> { @solver.allows(file) == @fits(file) }
-    }
-  }
-}
-
-spec fn Stage.is_in_step(self) -> Bool {
-  if self is :solving(attempt) { attempt.is_in_step() } else { true }
-}
-
-spec fn Stage.holds(self, mixture: Mixture) -> Bool {
-  match self {
-    :unannounced(kept) => kept.has(mixture)
-    :solving(attempt) => attempt.mixtures.has(mixture)
-    :solved(_) => false
-  }
-}
-
-// A mixture is of use until the file is solved, unless it turns out not to be the size of a block.
-spec fn Stage.can_use(self, mixture: Mixture) -> Bool {
-  match self {
-    :unannounced(_) => true
-    :solving(attempt) => mixture.payload.size == attempt.description.block_size
-    :solved(_) => false
-  }
-}
-
-spec fn is_among(frames: [Frame], version: Version, mixture: Mixture) -> Bool {
-  any heard in frames {
-    heard is :mixture(its_version, its_mixture)
-      and its_version == version
-      and its_mixture == mixture
-  }
-}
-
-// Whether all that has been taken in is true of the file that was sent.
-spec fn Stage.is_true_of(self, sent: Original) -> Bool {
-  @is_about(sent) and every mixture: Mixture {
-    if @holds(mixture) { mixture.is_true_of(sent.description, sent.blocks) }
-  }
-}
-
-spec fn Stage.is_about(self, sent: Original) -> Bool {
-  match self {
-    :unannounced(_) => true
-    :solving(attempt) => attempt.description == sent.description
-    :solved(file) => file.description == sent.description and file.contents == sent.contents
-  }
-}
-
-// Whether none of this version's frames is wrong. Those of other versions may say anything.
-spec fn are_true_of(frames: [Frame], version: Version, sent: Original) -> Bool {
-  every heard in frames {
-    if heard.version() == version { heard.is_true_of(sent.description, sent.blocks) }
-  }
-}
-
-// Whether some other file would have given all the same mixtures.
-spec fn Attempt.could_be_other_than(self, blocks: [Block]) -> Bool {
-  any other: List<Block> { @fits(other) and other != blocks }
-}
-
-spec fn Attempt.ends_with_enough(self, sent: Original) -> Bool {
-  wrong_mixtures.ends_with_enough(@description, @mixtures.keys(), sent)
-}
-
-spec fn Attempt.has_enough_twice(self, sent: Original) -> Bool {
-  wrong_mixtures.has_enough_twice(@description, @mixtures.keys(), sent)
-}
-
-// Whether the mixture could raise the count. A duplicate can't, and nor can one of the wrong size
-// or one that follows from those that are kept. If they contradict each other, nothing follows.
-spec fn Attempt.is_news(self, mixture: Mixture) -> Bool {
-  not @mixtures.has(mixture)
-    and mixture.payload.size == @description.block_size
-    and not @implies(mixture)
-}
-
-spec fn Attempt.implies(self, mixture: Mixture) -> Bool {
-  @is_in_step() and @is_consistent() and every file: List<Block> {
-    if @fits(file) { mixture.is_true_of(@description, file) }
-  }
-}
-
-spec fn Attempt.is_consistent(self) -> Bool {
-  any file: List<Block> { @fits(file) }
-}
-
-spec fn Attempt.has_news_in(self, frames: [Frame], version: Version) -> Bool {
-  any heard in frames {
-    heard is :mixture(its_version, mixture) and its_version == version and @is_news(mixture)
-  }
-}
-
-spec fn is_announced_in(frames: [Frame], version: Version) -> Bool {
-  any heard in frames {
-    heard is :announcement(announced) and announced.version() == version
-  }
-}
-
-// Whether this is the progress of the very file that each of its version's announcements describes.
-pub spec fn Transfer.agrees_with(self, frames: [Frame]) -> Bool {
-  every heard in frames {
-    if heard is :announcement(announced) and announced.version() == @version {
-      @stage.description() == announced
-    }
-  }
-}
-
-// Whether the file was announced under this version, earlier or in these frames.
-pub spec fn Transfer.is_told_of(self, file: Description, frames: [Frame]) -> Bool {
-  is_announced(file, @version, @stage.description(), frames)
-}
-
-pub fn Stage.description(self) -> Description? {
-  match self {
-    :unannounced(_) => none
-    :solving(attempt) => attempt.description
-    :solved(file) => file.description
-  }
-}
 
 pub fn Transfer.new(version: Version) -> Transfer {
   claim result.version == version and result.stage.is_in_step()
@@ -241,7 +94,7 @@ pub fn Transfer.hear(edit self, frames: [Frame]) {
   // Duplicate and redundant frames leave the count as it was, and never finish the file.
   claim if old @stage is :solving(before)
       and before.solver.needed() > 0
-      and not before.has_news_in(frames, @version) {
+      and not has_news_in(frames, @version, before) {
     @stage is :solving(after) and after.solver.needed() == before.solver.needed()
   }
 
@@ -275,7 +128,7 @@ pub fn Transfer.hear(edit self, frames: [Frame]) {
       @stage is :solving(after)
         and after.description == before.description
         and before.solver.rank() <= after.solver.rank() <= before.solver.rank() + at
-        and if not before.has_news_in(frames, @version) { identical(after.solver, before.solver) }
+        and if not has_news_in(frames, @version, before) { identical(after.solver, before.solver) }
     }
 
     invariant if old @stage is :solved(_) { identical(self, old self) }
@@ -310,9 +163,7 @@ pub fn Transfer.can_solve_from_stretch(self) -> Bool {
     }
   }
 
-  :solving(attempt) = @stage else return false
-  attempt.solver.needed() <= 0
-    and wrong_mixtures.stretch_solution(attempt.description, attempt.mixtures.keys()) is not none
+  @stage is :solving(attempt) and attempt.can_solve_from_stretch()
 }
 
 fn Stage.hear(edit self, heard: Frame) {
@@ -335,58 +186,89 @@ fn Stage.hear(edit self, heard: Frame) {
   }
 }
 
-fn Attempt.new(announced: Description, kept: [Mixture]) -> Attempt {
-  claim result.description == announced and result.is_in_step()
-  claim every mixture: Mixture {
-    result.mixtures.has(mixture)
-      == (kept.has(mixture) and mixture.payload.size == result.solver.block_size)
+pub fn Stage.description(self) -> Description? {
+  match self {
+    :unannounced(_) => none
+    :solving(attempt) => attempt.description
+    :solved(file) => file.description
   }
-
-  var attempt = Attempt {
-    description: announced,
-    mixtures: Set(),
-    solver: Solver.new(announced.block_count(), announced.block_size),
-  }
-
-  for mixture in kept {
-    invariant attempt.is_in_step()
-
-    attempt.add(mixture)
-  }
-
-  attempt
 }
 
-fn Attempt.add(edit self, mixture: Mixture) {
-  claim if (old self).is_in_step() { @is_in_step() }
+// The rest of this file defines the words in its claims.
 
-  proof solver.full_rank_allows_one_file(@solver)
-  if mixture.payload.size != @solver.block_size { return }
-
-  is_new = @mixtures.add(mixture)
-  if is_new and @solver.needed() > 0 { @solver.add(mixture.equation(@solver.block_count)) }
+spec fn Stage.is_in_step(self) -> Bool {
+  if self is :solving(attempt) { attempt.is_in_step() } else { true }
 }
 
-fn Attempt.solve(self) -> SolvedFile? {
-  claim if result is some(file) { file.description == @description }
-  claim every sent: Original {
-    if @is_in_step() and @description == sent.description and @fits(sent.blocks) {
-      match result {
-        some(file) => file.contents == sent.contents
-        none => @solver.needed() > 0 and @could_be_other_than(sent.blocks)
-      }
+spec fn Stage.holds(self, mixture: Mixture) -> Bool {
+  match self {
+    :unannounced(kept) => kept.has(mixture)
+    :solving(attempt) => attempt.mixtures.has(mixture)
+    :solved(_) => false
+  }
+}
+
+// A mixture is of use until the file is solved, unless it turns out not to be the size of a block.
+spec fn Stage.can_use(self, mixture: Mixture) -> Bool {
+  match self {
+    :unannounced(_) => true
+    :solving(attempt) => mixture.payload.size == attempt.description.block_size
+    :solved(_) => false
+  }
+}
+
+spec fn is_among(frames: [Frame], version: Version, mixture: Mixture) -> Bool {
+  any heard in frames {
+    heard is :mixture(its_version, its_mixture)
+      and its_version == version
+      and its_mixture == mixture
+  }
+}
+
+// Whether all that has been taken in is true of the file that was sent.
+spec fn Stage.is_true_of(self, sent: Original) -> Bool {
+  @is_about(sent) and every mixture: Mixture {
+    if @holds(mixture) { mixture.is_true_of(sent.description, sent.blocks) }
+  }
+}
+
+spec fn Stage.is_about(self, sent: Original) -> Bool {
+  match self {
+    :unannounced(_) => true
+    :solving(attempt) => attempt.description == sent.description
+    :solved(file) => file.description == sent.description and file.contents == sent.contents
+  }
+}
+
+// Whether none of this version's frames is wrong. Those of other versions may say anything.
+spec fn are_true_of(frames: [Frame], version: Version, sent: Original) -> Bool {
+  every heard in frames {
+    if heard.version() == version { heard.is_true_of(sent.description, sent.blocks) }
+  }
+}
+
+spec fn has_news_in(frames: [Frame], version: Version, attempt: Attempt) -> Bool {
+  any heard in frames {
+    heard is :mixture(its_version, mixture) and its_version == version and attempt.is_news(mixture)
+  }
+}
+
+spec fn is_announced_in(frames: [Frame], version: Version) -> Bool {
+  any heard in frames {
+    heard is :announcement(announced) and announced.version() == version
+  }
+}
+
+// Whether this is the progress of the very file that each of its version's announcements describes.
+pub spec fn Transfer.agrees_with(self, frames: [Frame]) -> Bool {
+  every heard in frames {
+    if heard is :announcement(announced) and announced.version() == @version {
+      @stage.description() == announced
     }
   }
+}
 
-  claim every sent: Original {
-    if @solver.needed() <= 0 and (@ends_with_enough(sent) or @has_enough_twice(sent)) {
-      result is not none
-    }
-  }
-
-  proof solver.missing_rank_allows_two_files(@solver)
-  if @solver.needed() > 0 { return none }
-
-  // If the blocks don't match the announced digest, a mixture is wrong.
-  verified_solution(@description, @solver) else wrong_mixtures.solve(@description, @mixtures.keys())
+// Whether the file was announced under this version, earlier or in these frames.
+pub spec fn Transfer.is_told_of(self, file: Description, frames: [Frame]) -> Bool {
+  is_announced(file, @version, @stage.description(), frames)
 }
