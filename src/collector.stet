@@ -4,8 +4,8 @@ import io
 import ./clash { VersionClash }
 import ./collection { is_below }
 import ./description { Name, Version }
-import ./formats { Format, read_recording }
-import ./intake { Heard, Intake, is_listed }
+import ./formats { Format }
+import ./intake { Heard, Intake, lists_all_found }
 import ./interest { Interest, LeftOut, admit, is_another_file }
 import ./live_pass { LivePass, with_live_pass }
 import ./report { Outcome, Report }
@@ -41,11 +41,7 @@ pub fn collect(recordings: [cli.FileOrDash], format: Format?, folder: Path, only
   claim before LivePass.read(_, _) { io.make_folders(folder) returned _ }
 
   // Every frame that's found is listed under its own version.
-  claim before save_and_report(_, intake, _, _) {
-    every read_recording returned reading {
-      every found in reading.frames { is_listed(intake.heard, found) }
-    }
-  }
+  claim before save_and_report(_, intake, _, _) { lists_all_found(intake.heard) }
 
   // However a live recording ends, what it gave is searched, and the run goes on to save.
   claim after LivePass.read returned some(capture) {

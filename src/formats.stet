@@ -1,14 +1,11 @@
 // The formats in which frames are written and recorded. README.md describes each.
-import ./frame { Frame, is_stream, scan, scanned }
+import ./frame { Frame, Reception, is_stream, max_list_size, scan, scanned }
 import ./hex
 import ./kiss
 
 part proofs/formats
 
 pub type Format = raw | kiss | hex
-
-// What a recording gives in one format. What's skipped is counted in bytes, packets or lines.
-pub data Reading { format: Format, frames: List<Frame>, skipped: Size }
 
 spec fn Format.layout(self, sent: Frame) -> [u8] {
   match self {
@@ -39,9 +36,9 @@ spec fn Format.wins_over(self, other: Format, recording: [u8]) -> Bool {
 // What's written in a format reads back as exactly those frames, whatever they hold.
 pub proof fn stream_reads_back(format: Format, sent: [Frame], recording: [u8]) {
   require is_stream(sent), recording == sent.flat_map(each => format.layout(each))
-  require recording.size <= 1 << 48
+  require recording.size <= max_list_size
 
-  claim if format.read(recording) returns reading { reading.frames == sent }
+  claim if format.read(recording) returns reception { reception.frames == sent }
 
   if format is not :raw { parts_read_back(format, sent) }
 }
@@ -75,38 +72,34 @@ pub fn Format.write(self, sent: Frame) -> List<u8> {
   }
 }
 
-pub fn Format.read(self, recording: [u8]) -> Reading {
-  claim result.format == self and result.frames == @frames_in(recording)
+pub fn Format.read(self, recording: [u8]) -> Reception {
+  claim result.frames == @frames_in(recording)
   claim if self is :kiss {
-    result.skipped == recording.parts(0xc0)
-      .count(packet => { kiss.frames_in(packet).size == 0 and kiss.is_counted(packet) })
+    result.skipped == recording.parts(0xc0).count(packet => {
+      kiss.frames_in(packet).size == 0 and kiss.is_data_spec(packet)
+    })
   }
 
   claim if self is :hex {
     result.skipped == recording.parts('\n')
-      .count(line => { hex.frames_in(line).size == 0 and hex.is_counted(line) })
+      .count(line => { hex.frames_in(line).size == 0 and hex.is_data_spec(line) })
   }
 
-  (frames, skipped) = match self {
-    :raw => {
-      reception = scan(recording)
-      (take reception.frames, reception.skipped_bytes)
-    }
+  match self {
+    :raw => scan(recording)
     :kiss => read_parts(recording, kiss.separator, kiss.find_frames, kiss.is_data)
     :hex => read_parts(recording, hex.separator, hex.find_frames, hex.is_data)
   }
-
-  Reading { format: self, frames, skipped }
 }
 
-// Searches each packet or line by itself. Returns the frames, and how many parts had data but gave
-// no frame.
+// Searches each packet or line by itself. One is counted as skipped if it had data but gave no
+// frame.
 fn read_parts(
   recording: [u8],
   separator: u8,
   find_frames: fn([u8]) -> List<Frame>,
   is_data: fn([u8]) -> Bool,
-) -> (List<Frame>, Size) {
+) -> Reception {
   var frames = List<Frame>(), skipped = 0
   for part in recording.split(separator) {
     found = find_frames(part)
@@ -114,39 +107,43 @@ fn read_parts(
     frames.append(found)
   }
 
-  (frames, skipped)
+  Reception { frames, skipped }
 }
 
 // Reads a recording in the given format, or else in the one whose frames add up to the most bytes.
-pub fn read_recording(recording: [u8], given: Format?) -> Reading {
-  claim result == result.format.read(recording)
-  claim if given is some(format) { result.format == format }
+// Returns that format, and what it found.
+pub fn read_recording(recording: [u8], given: Format?) -> (Format, Reception) {
+  claim result.1 == result.0.read(recording)
+  claim if given is some(format) { result.0 == format }
   claim if given is none {
-    every other: Format { result.format.wins_over(other, recording) }
+    every other: Format { result.0.wins_over(other, recording) }
   }
 
-  if given is some(format) { return format.read(recording) }
+  if given is some(format) { return (format, format.read(recording)) }
 
-  var best = Format.raw.read(recording)
+  var best_format = Format.raw, best = Format.raw.read(recording)
   for format in [Format.kiss, Format.hex] {
-    reading = format.read(recording)
-    if reading.frame_bytes() > best.frame_bytes() { best = reading }
+    reception = format.read(recording)
+    if raw_size(reception.frames) > raw_size(best.frames) {
+      (best_format, best) = (format, reception)
+    }
   }
 
-  best
+  (best_format, best)
 }
 
-fn Reading.frame_bytes(self) -> Int {
-  claim result == @frames.sum(found => found.size())
+fn raw_size(frames: [Frame]) -> Int {
+  claim result == frames.sum(found => found.size())
 
-  @frames.sum(found => found.raw_size())
+  frames.sum(found => found.raw_size())
 }
 
-pub fn Reading.counts(self) -> Text {
-  frames = @frames.size.with_noun("valid frame", "valid frames")
-  match @format {
-    :raw => "{frames}, {@skipped.with_noun("byte", "bytes")} skipped"
-    :kiss => "{frames} in KISS, {@skipped.with_noun("packet", "packets")} skipped"
-    :hex => "{frames} in hex, {@skipped.with_noun("line", "lines")} skipped"
+pub fn Format.counts(self, reception: Reception) -> Text {
+  frames = reception.frames.size.with_noun("valid frame", "valid frames")
+  skipped = reception.skipped
+  match self {
+    :raw => "{frames}, {skipped.with_noun("byte", "bytes")} skipped"
+    :kiss => "{frames} in KISS, {skipped.with_noun("packet", "packets")} skipped"
+    :hex => "{frames} in hex, {skipped.with_noun("line", "lines")} skipped"
   }
 }

@@ -17,7 +17,7 @@ fn escaped(seed: u32) -> List<u8> {
 }
 
 test "what's written in a format reads back" (format: Format, frames: List<Frame>) {
-  expect format.read(stream(format, frames)) == Reading { format, frames, skipped: 0 }
+  expect format.read(stream(format, frames)) == Reception { frames, skipped: 0 }
 }
 
 test "a frame whose payload is a stream reads back as itself" (frames: List<Frame>) {
@@ -40,24 +40,24 @@ test "every KISS packet is searched, even a command or one with no separator at 
   ])
 
   expect Format.kiss.read(recording)
-    == Reading { format: :kiss, frames: [1, 2, 3, 4].map(seed => mixture(u32(seed))), skipped: 0 }
+    == Reception { frames: [1, 2, 3, 4].map(seed => mixture(u32(seed))), skipped: 0 }
 }
 
 test "a KISS packet that ends in an escape doesn't swallow the separator" {
   recording = concat([[0, 0xdb, 0xc0], escaped(1)])
-  expect Format.kiss.read(recording) == Reading { format: :kiss, frames: [mixture(1)], skipped: 1 }
+  expect Format.kiss.read(recording) == Reception { frames: [mixture(1)], skipped: 1 }
 }
 
 test "no frame spans two KISS packets, and only data packets count as skipped" {
   whole = escaped(1)
   recording = concat([[0xc0, 0xc0, 0], whole[..9], [0xc0], whole[9..], [0xc0, 1, 30, 0xc0]])
-  expect Format.kiss.read(recording) == Reading { format: :kiss, frames: [], skipped: 2 }
+  expect Format.kiss.read(recording) == Reception { frames: [], skipped: 2 }
 }
 
 test "no frame spans two lines of hex, and blank lines don't count as skipped" {
   whole = Format.hex.write(mixture(1))
   recording = concat([whole[..20], "\n", whole[20..], " \t\r\n\nheading\r\n", whole])
-  expect Format.hex.read(recording) == Reading { format: :hex, frames: [mixture(1)], skipped: 3 }
+  expect Format.hex.read(recording) == Reception { frames: [mixture(1)], skipped: 3 }
 }
 
 test "damage in one packet or line costs no frame in another" (damage: List<u8>) {
@@ -79,7 +79,7 @@ test "a recording that's cut short gives its whole frames" {
     == if is_whole { [mixture(1), mixture(2)][..] } else { [mixture(1)][..] }
 }
 
-fn guess(recording: [u8]) -> Format { read_recording(recording, none).format }
+fn guess(recording: [u8]) -> Format { read_recording(recording, none).0 }
 
 // A frame of this raw size, in which KISS has to escape a byte.
 fn sized(size: Size) -> Frame {
@@ -106,24 +106,23 @@ test "a stream is read as itself, even if its file is a stream in another format
   format = each(Format.all)
   inner = stream(each(Format.all), List.filled_by(50, seed => mixture(u32(seed))))
   outer = Frame.mixture(Version(2), Mixture { seed: 0, payload: inner })
-  expect read_recording(format.write(outer), none).frames == [outer]
+  expect read_recording(format.write(outer), none).1.frames == [outer]
 }
 
 test "a format that's given overrules the guess" {
-  expect read_recording(Format.hex.write(mixture(1)), some(:kiss)).frames == []
+  expect read_recording(Format.hex.write(mixture(1)), some(:kiss)).1.frames == []
 }
 
 test "the counts name the format, and what it skips" {
   one: List<Frame> = [mixture(1)]
   many = List.filled(1000, mixture(1))
-  expect Reading { format: :raw, frames: one, skipped: 1 }.counts()
-    == "1 valid frame, 1 byte skipped"
-  expect Reading { format: :kiss, frames: one, skipped: 1 }.counts()
+  expect Format.raw.counts(Reception { frames: one, skipped: 1 }) == "1 valid frame, 1 byte skipped"
+  expect Format.kiss.counts(Reception { frames: one, skipped: 1 })
     == "1 valid frame in KISS, 1 packet skipped"
-  expect Reading { format: :kiss, frames: many, skipped: 2000 }.counts()
+  expect Format.kiss.counts(Reception { frames: many, skipped: 2000 })
     == "1,000 valid frames in KISS, 2,000 packets skipped"
-  expect Reading { format: :hex, frames: one, skipped: 1 }.counts()
+  expect Format.hex.counts(Reception { frames: one, skipped: 1 })
     == "1 valid frame in hex, 1 line skipped"
-  expect Reading { format: :hex, frames: many, skipped: 0 }.counts()
+  expect Format.hex.counts(Reception { frames: many, skipped: 0 })
     == "1,000 valid frames in hex, 0 lines skipped"
 }

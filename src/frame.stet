@@ -13,6 +13,10 @@ const mixture_kind: u8 = 'M'
 const header_size = 19
 const checksum_size = 4
 
+// No list in a running program can be longer. One in a claim can, so a claim has to rule that out
+// before it passes the list to code.
+pub const max_list_size = 1 << 48
+
 type Payload = List<u8> where 1 <= it.size <= max_block_size
 
 // The exclusive-or of the blocks that the seed selects.
@@ -20,8 +24,9 @@ pub data Mixture { seed: u32, payload: Payload }
 
 pub type Frame = announcement(Description) | mixture(Version, Mixture)
 
-// What was found in a recording. The skipped bytes are noise and damaged frames.
-pub data Reception { frames: List<Frame>, skipped_bytes: Size }
+// What a search found in a recording, and how much noise and damage it skipped. That's counted in
+// bytes, packets or lines, according to the format.
+pub data Reception { frames: List<Frame>, skipped: Size }
 
 pub fn Mixture.equation(self, block_count: Size) -> Equation {
   Equation { selection: seeds.selection(@seed, block_count), payload: @payload }
@@ -83,7 +88,8 @@ spec fn Frame.is_at(self, recording: [u8], at: Int, size: Int) -> Bool {
   0 <= at <= recording.size and @starts(recording[at..], size)
 }
 
-// Whether the recording ends with this frame, and no other could start before it.
+// Whether the recording ends with this frame, and no other could start before it. Every frame
+// starts with 0x1a, the first byte of the sync marker in `fields`.
 pub spec fn Frame.is_alone_in(self, recording: [u8]) -> Bool {
   at = recording.size - @size()
   @is_at(recording, at, @size()) and not recording[..at].has(0x1a)
@@ -298,7 +304,7 @@ pub fn scan(recording: [u8]) -> Reception {
   }
 
   // A file can be made so that a false frame starts in one of its mixtures and covers the next.
-  if read_undamaged(recording) is some(frames) { return Reception { frames, skipped_bytes: 0 } }
+  if read_undamaged(recording) is some(frames) { return Reception { frames, skipped: 0 } }
 
   var frames = List<Frame>(), at = 0, heard_to = 0, skipped_bytes = 0
   var earlier_end = 0  // This is where the last frame but one ended.
@@ -344,10 +350,10 @@ pub fn scan(recording: [u8]) -> Reception {
     at += 1
   }
 
-  Reception { frames, skipped_bytes: skipped_bytes + (recording.size - heard_to) }
+  Reception { frames, skipped: skipped_bytes + (recording.size - heard_to) }
 }
 
-// The frames that `scan` finds, for other modules' claims. No real list is over the limit.
+// The frames that `scan` finds, for other modules' claims.
 pub spec fn scanned(recording: [u8]) -> [Frame] {
-  if recording.size <= 1 << 48 { scan(recording).frames } else { [] }
+  if recording.size <= max_list_size { scan(recording).frames } else { [] }
 }

@@ -19,7 +19,7 @@ test "frames are found among noise" (pieces: List<(List<u8>, Frame)>) {
   for (noise, frame) in pieces { recording += noise + frame.to_bytes() }
   expect scan(recording) == Reception {
     frames: pieces.map(piece => piece.1),
-    skipped_bytes: pieces.sum(piece => piece.0.size),
+    skipped: pieces.sum(piece => piece.0.size),
   }
 }
 
@@ -27,8 +27,7 @@ test "a flipped bit costs just the frame that it's in" {
   var damaged = each(announcement(), mixture(2)).to_bytes()
   damaged[each(0..damaged.size)] ^= u8(1) << each(0..8)
   recording = mixture(1).to_bytes() + damaged + mixture(3).to_bytes()
-  expect scan(recording)
-    == Reception { frames: [mixture(1), mixture(3)], skipped_bytes: damaged.size }
+  expect scan(recording) == Reception { frames: [mixture(1), mixture(3)], skipped: damaged.size }
 }
 
 test "a frame that's cut short doesn't hide the next one" {
@@ -42,7 +41,7 @@ test "a cut frame that the next one happens to complete doesn't hide it" {
   whole = mixture(56).to_bytes()
   expect whole.last() == sync_marker[0]
   expect scan(concat([whole[..whole.size - 1], announcement().to_bytes()]))
-    == Reception { frames: [mixture(56), announcement()], skipped_bytes: 0 }
+    == Reception { frames: [mixture(56), announcement()], skipped: 0 }
 }
 
 test "a frame inside another's payload isn't heard" {
@@ -59,7 +58,7 @@ test "a good checksum isn't enough to make a frame valid" {
     framed('X', version, 0, "xy"),
   )
 
-  expect scan(bytes) == Reception { frames: [], skipped_bytes: bytes.size }
+  expect scan(bytes) == Reception { frames: [], skipped: bytes.size }
 }
 
 // Valid mixtures that start 24 bytes apart, each of which runs on through the next `reach` of them.

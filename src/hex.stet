@@ -27,7 +27,7 @@ spec fn frames_after(run: [u8], rest: [u8]) -> [Frame] {
 
 pub spec fn frames_in(line: [u8]) -> [Frame] { frames_after([], line) }
 
-pub spec fn is_counted(line: [u8]) -> Bool {
+pub spec fn is_data_spec(line: [u8]) -> Bool {
   not every byte in line { byte == ' ' or byte == '\t' or byte == '\r' }
 }
 
@@ -74,7 +74,7 @@ pub fn find_frames(line: [u8]) -> List<Frame> {
 
 // Whether a line isn't blank.
 pub fn is_data(line: [u8]) -> Bool {
-  claim result == is_counted(line)
+  claim result == is_data_spec(line)
 
   line.any(byte => byte is not ' ' | '\t' | '\r')
 }

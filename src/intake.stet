@@ -56,19 +56,24 @@ fn Intake.read_live(edit self, edit pass: LivePass, recording: cli.FileOrDash) {
 
 // Lists the frames that a recording has under their versions.
 fn Intake.take_in(edit self, name: Str, recording: [u8]) {
-  claim every read_recording returned reading {
-    every found in reading.frames { is_listed(@heard, found) }
-  }
-
+  claim lists_all_found(@heard)
   claim every earlier: Frame {
     if is_listed(old @heard, earlier) { is_listed(@heard, earlier) }
   }
 
-  reading = read_recording(recording, @format)
-  io.print_error("{name}: {reading.counts()}")
-  for found in take reading.frames { @heard.get_or_insert(found.version(), []).push(found) }
+  (format, reception) = read_recording(recording, @format)
+  io.print_error("{name}: {format.counts(reception)}")
+  for found in take reception.frames { @heard.get_or_insert(found.version(), []).push(found) }
 }
 
-pub spec fn is_listed(heard: Heard, found: Frame) -> Bool {
+// Whether each frame of each recording that's been searched is listed under its own version.
+pub spec fn lists_all_found(heard: Heard) -> Bool {
+  every read_recording returned reading {
+    (_, reception) = reading
+    every found in reception.frames { is_listed(heard, found) }
+  }
+}
+
+spec fn is_listed(heard: Heard, found: Frame) -> Bool {
   heard.get(found.version()) is some(listed) and listed.has(found)
 }

@@ -31,7 +31,7 @@ pub spec fn layout(bytes: [u8]) -> [u8] { [0xc0, 0x00] + escaped(bytes) + [0xc0]
 
 pub spec fn frames_in(packet: [u8]) -> [Frame] { scanned(unescaped(packet)) }
 
-pub spec fn is_counted(packet: [u8]) -> Bool {
+pub spec fn is_data_spec(packet: [u8]) -> Bool {
   unescaped(packet).first() is some(first) and first % 16 == 0
 }
 
@@ -87,7 +87,7 @@ pub fn find_frames(packet: [u8]) -> List<Frame> {
 
 // Whether a packet is neither empty nor a modem command.
 pub fn is_data(packet: [u8]) -> Bool {
-  claim result == is_counted(packet)
+  claim result == is_data_spec(packet)
 
   not packet.is_empty() and (unescape_first(packet).0 & command_bits) == 0
 }
