@@ -79,9 +79,10 @@ fn save_and_report(versions: [Version], intake: Intake, folder: Path, only: Name
   summary.exit_code()
 }
 
-// Saves what was heard of one version, and says how it stands. It fails only with LeftOut, so that
-// trouble with one version doesn't hold up the others.
-fn collect_version(folder: Path, version: Version, heard: Heard, only: Name?) -> Outcome {
+// Saves what was heard of one version, and says how it stands. Trouble is just an outcome, so that
+// it doesn't hold up the other versions.
+fn collect_version(folder: Path, version: Version, heard: Heard, only: Name?) -> Outcome
+    fails LeftOut {
   // A run that hears a file's announcement reports on no other file of that version.
   claim before conclude(_, reported) {
     if heard.get(version) is some(frames) {
@@ -102,7 +103,7 @@ fn collect_version(folder: Path, version: Version, heard: Heard, only: Name?) ->
       none => collection.revisit(folder, version, only)
     }
 
-    // Its frames are kept, since it may turn out to be the wanted file.
+    // A version that still has no name has been saved, but isn't reported on.
     if admit(progress, [], only) is :undecided { fail LeftOut {} }
     conclude(folder, progress)
   } catch e {
