@@ -1,14 +1,38 @@
 # satpass
 
-Sends a file over a link that has no acknowledgments, such as a student satellite's downlink.
-`satpass encode` turns the file into frames, each a mixture of its blocks. `satpass collect` rebuilds
-it from whichever frames were heard, over any number of passes and in any order. On average that
-takes fewer than two frames more than the file has blocks.
+satpass sends a file over a link that has no acknowledgments, such as a student satellite's
+downlink. Volunteers record what they can hear during each short pass, and satpass rebuilds the file
+from their recordings. It doesn't matter which parts they heard, or in what order, as long as they
+heard enough.
+
+## How it works
+
+`satpass encode` cuts a file into *blocks* of equal size, and writes a stream of *frames* to
+broadcast. There are two kinds of frame:
+
+- A *mixture* is the exclusive-or of some of the blocks. It carries a *seed*, which is a number that
+  says which blocks were mixed.
+- An *announcement* gives the file's name, size, block size and SHA-256. It starts the stream, and
+  is repeated every so often.
+
+Every frame also carries the file's *version*, an identifier that's printed as 16 hex digits. A
+change to the file's name, contents or block size makes a new version, which is collected by itself
+and doesn't replace the old one.
+
+`satpass collect` finds the frames in *recordings*, and saves each version's progress in a folder.
+A mixture is *independent* if it doesn't follow from the ones that were heard before it. The file is
+*solved* once it's been announced and there are as many independent mixtures as blocks. On average,
+that takes fewer than two mixtures more than the file has blocks.
 
 ## Running it
 
-Build it with `stet build -o tmp/satpass`, and put that program on your PATH. In this example, two
-passes each hear a part of the stream:
+Build the program from the top of this project, and go to an empty folder to try it:
+
+    stet build -o tmp/satpass
+    export PATH="$PWD/tmp:$PATH"
+    cd "$(mktemp -d)"
+
+In this example, two passes each hear a part of the stream. The later examples go on from here.
 
     $ seq 1 5000 > log.txt
     $ satpass encode log.txt -o stream
@@ -182,13 +206,25 @@ radio header or several frames, or be cut short, but no frame spans two.
 
 ## What's proved, and what isn't
 
-The proofs hold for every input, if there's memory for it. `stet prove --list-claims` lists them.
+In short, it's proved that `collect` writes out only a file that has its announced size and SHA-256.
+If no frame is wrong, it's also proved that the file is solved exactly, as soon as it's been
+announced and the mixtures that were heard are enough. Duplicates never count as progress, mixtures
+that come before their announcement are kept, and a version takes in no frame that's marked with
+another.
 
-Below, a mixture is *right* if it holds the blocks that its seed selects. Mixtures are *enough* if
-no other blocks would give them. The *count* is the number of independent frames, and it's *full*
-once it equals the number of blocks.
+Those proofs follow a version's progress in memory. Saving it between runs is only tested, and so
+are signals, messages and exit codes. The rest of this section gives the details and the limits.
+
+To check it all, run `stet prove --thorough` and then `stet test --thorough --scripts`. The tests of
+whole commands are in src/end_to_end/, and the scripts in test/ try the built program.
 
 ### Proved
+
+The proofs hold for every input, if there's memory for it. `stet prove --list-claims` lists them.
+
+Here, a mixture is *right* if it holds the blocks that its seed selects. Mixtures are *enough* if no
+other blocks would give them. The *count* is the number of independent mixtures, and it's *full*
+once it equals the number of blocks.
 
 Sending:
 - Every announcement and mixture that `encode` makes is right for the file that it read. Joining
@@ -264,30 +300,30 @@ Writing:
 
 ### Only tested
 
-- Saving progress and reading it back. The proofs follow a version's progress in memory, so they
-  carry over to the next run only if it reads back unchanged. That's tested on generated passes, on
-  files from the first release, and through kills, power cuts, disk failures and two runs at once.
-- That `collect` scans every recording, hands each version its list of frames, writes out a solved
-  file and prints the count that it has. That `encode` writes the frames that its options ask for,
-  starting with an announcement.
-- That `--format` and `--only` get from the command line to the proved code.
-- That the reports, exit codes and saved progress don't depend on the format, and that no KISS or
-  hex can crash or hang `collect`. Damaged and mixed recordings are compared with a second
-  implementation of the formats.
-- That a live recording keeps every whole frame that had been read, whether it ends, fails or is
-  stopped, and that no other is read after a signal. That's tested with real signals, pipes,
-  connections and terminals, and for standard input on generated passes too.
-- That a run says when it's waiting for another, that a recording can be read through a link, and
-  that an option can't be given twice.
-- That `--only` reports on each version with that name, with the right exit code, saves frames that
+- Progress is saved, and reads back unchanged. The proofs carry over to the next run only if that's
+  so. It's tested on generated passes, on files from the first release, and through kills, power
+  cuts, disk failures and two runs at once.
+- `collect` scans every recording, hands each version its list of frames, writes out a solved file,
+  prints the count that it has and exits with the right code. `encode` writes the frames that its
+  options ask for, starting with an announcement.
+- `--format` and `--only` get from the command line to the proved code.
+- The reports, exit codes and saved progress don't depend on the format, and no KISS or hex can
+  crash or hang `collect`. Damaged and mixed recordings are compared with a second implementation of
+  the formats.
+- A live recording keeps every whole frame that had been read, whether it ends, fails or is stopped,
+  and no other is read after a signal. That's tested with real signals, pipes, connections and
+  terminals, and for standard input on generated passes too.
+- A run says when it's waiting for another, a recording can be read through a link, and an option
+  can't be given twice.
+- `--only` reports on each version with that name, with the right exit code. It saves frames that
   have no announcement yet, and leaves other files in the folder as they were. Generated passes are
   compared with plain runs that never hear the other files.
-- That two files that share a version are reported, and leave the folder as it was.
-- Which blocks a seed selects, the zeros in the last block, and how a version is worked out. These,
-  the frames and the progress after each lossy pass are compared with a second implementation of the
-  format.
-- Finding a frame that's wrong although its checksum is right, from just a few spare ones. That the
-  count is right while such a one is kept, and that mixtures are kept in the order first heard.
-- The number of bytes skipped.
-- That ordinary names are accepted, and those that could upset a terminal are refused. An
-  announcement with a refused name isn't a valid frame, so no proof above says that it's found.
+- Two files that share a version are reported, and leave the folder as it was.
+- Seeds select blocks, the last block is filled and versions are worked out as described above.
+  These, the frames and the progress after each lossy pass are compared with a second implementation
+  of the format.
+- A few spare mixtures show which one is wrong although its checksum is right. The count is right
+  while such a one is kept, and mixtures are kept in the order first heard.
+- The number of bytes skipped is right.
+- Ordinary names are accepted, and those that could upset a terminal are refused. An announcement
+  with a refused name isn't a valid frame, so no proof above says that it's found.
