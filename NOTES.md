@@ -24,7 +24,7 @@ Frames:
 Recordings:
 - A recording is read through any link, and what that leads to when the run comes to it decides whether it's live. So `/dev/stdin` is an ordinary file after `< file`.
 - An ordinary file that fails partway gives no frames, even after a live recording. A live recording that fails up to 200 ms before a signal counts as stopped, since a line that hangs up may do both.
-- Once a run has come to a live recording, one signal doesn't end it even after that recording has ended, and it exits with 2 if the reader of its report has gone. Any other run is ended by a signal or a closed pipe as usual. Under `nohup`, SIGHUP is ignored.
+- Once a run has come to a live recording, one signal doesn't end it even after that recording has ended, though a second Ctrl-C does. Such a run exits with 2 if the reader of its report has gone. Any other run is ended by a signal or a closed pipe as usual. Under `nohup`, SIGHUP is ignored.
 - After a signal, a second `-` isn't another live recording that's left unread. It just gives no frames.
 
 The folder:
