@@ -53,7 +53,6 @@ fn latest_solution(announced: Description, kept: [Mixture]) -> SolvedFile? {
       latest_mixtures_settle_the_file(announced, kept, latest, from, from, sent)
     }
 
-    proof one_earlier_mixture(announced, kept, from)
     from -= 1
     latest.add(kept[from].equation(latest.block_count))
   }

@@ -22,15 +22,6 @@ spec fn is_tail(latest: Solver, announced: Description, kept: [Mixture], from: I
   }
 }
 
-proof fn one_earlier_mixture(announced: Description, kept: [Mixture], from: Int) {
-  require 0 < from <= kept.size
-
-  claim every file: List<Block> {
-    could_give(file, announced, kept[from - 1..])
-      == (could_give(file, announced, kept[from..]) and kept[from - 1].is_true_of(announced, file))
-  }
-}
-
 proof fn one_more_mixture(announced: Description, kept: [Mixture], from: Int, to: Int) {
   require 0 <= from <= to < kept.size
 
@@ -96,7 +87,6 @@ proof fn latest_mixtures_settle_the_file(
   }
 
   if has_enough_from(announced, kept, first, sent) and first <= from {
-    could_give_part(sent.blocks, announced, kept, first, from, kept.size, kept.size)
     enough_mixtures_settle_a_piece(announced, kept, latest, from, kept.size, first, kept.size, sent)
   }
 }
